@@ -1,0 +1,26 @@
+// What staff enter, and the limits on it.
+import json { Json }
+import unicode
+
+// A finding aid's id is part of its public address, and names its download.
+pub type AidId = Text
+  where 1 <= it.size <= 64 and it.bytes.all(byte => byte is 'a'..='z' | '0'..='9' | '-'),
+    "must be 1 to 64 lower-case letters, digits or hyphens"
+
+pub type Title = Text
+  where it.size <= 500 and is_line(it), "must be one line of 1 to 500 bytes, with no outer spaces"
+
+pub type Description = Text where it.size <= 50_000
+
+// A finding aid, apart from its container list.
+pub data Aid is Json { title: Title, description: Description, is_published: Bool }
+
+// Outer spaces are refused because they'd keep titles that look the same from being folded.
+fn is_line(text: Str) -> Bool {
+  not text.is_empty()
+    and unicode.trim(text).size == text.size
+    and text.bytes.all(byte => byte >= ' ' and byte != 0x7f)
+}
+
+expect is_line("Letters, 1901–1905")
+expect not is_line(each("", " ", " a", "a ", "a\u{a0}", "a\nb", "a\rb", "a\tb"))

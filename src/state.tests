@@ -1,0 +1,19 @@
+// These tests break each rule in `State.rules` on purpose. The routes never do, so nothing else
+// would notice if a rule were weakened or removed.
+
+const papers = Aid { title: "Papers", description: "", is_published: true }
+
+// Returns whether the rules let `user_id` make this edit, starting with one finding aid.
+fn is_allowed(user_id: Str, make_edit: fn(edit State)) -> Bool {
+  var before = State {}
+  before.add_aid("reed", papers)
+  var after = copy before, tx = saved_state.fake_tx(user_id, Moment.epoch())
+  make_edit(edit after)
+  saved_state.run_rules(before, after, edit tx)
+  tx.broken_rule is none
+}
+
+test "only staff change a finding aid" {
+  expect is_allowed("ann", state => state.add_aid("hale", papers))
+  expect not is_allowed("", state => state.add_aid("hale", papers))
+}
