@@ -12,6 +12,12 @@ pub type Title = Text
 
 pub type Description = Text where it.size <= 50_000
 
+pub type Dates = Text
+  where it.size <= 100 and is_line(it), "must be one line of 1 to 100 bytes, with no outer spaces"
+
+// The number of a box, or of a folder in its box.
+pub type Number = Int where 0 <= it <= 999_999
+
 // A finding aid, apart from its container list.
 pub data Aid is Json { title: Title, description: Description, is_published: Bool }
 

@@ -1,0 +1,100 @@
+// Folds runs of folders that have the same title into ranges.
+import ./catalog { Dates, Number, Title }
+
+// A folder as a researcher sees it.
+pub data Listed { box: Number, number: Number, title: Title, dates: Dates }
+
+// The folders from `first` through `last` in one box, with each one's dates.
+pub type Range {
+  pub readonly box: Number,
+  pub readonly first: Number,
+  pub readonly last: Number,
+  pub readonly dates: List<Dates>,
+}
+  claim @first <= @last and @dates.size == @last - @first + 1
+
+// Folders that follow one another in the list, and have the same title.
+pub type Run { pub readonly title: Title, pub readonly ranges: List<Range> }
+  claim @ranges.size >= 1
+  // No two of its ranges could have been written as one.
+  claim every i in 1..@ranges.size {
+    @ranges[i - 1].box != @ranges[i].box or @ranges[i - 1].last + 1 != @ranges[i].first
+  }
+
+// What a reader gets by expanding the ranges. Only claims use these.
+pub spec data Expanded { box: Int, number: Int, title: Text, dates: Text }
+
+pub spec fn expand_range(title: Text, range: Range) -> [Expanded] {
+  range_list(0, range.last - range.first + 1)
+    .map(i => Expanded { box: range.box, number: range.first + i, title, dates: range.dates[i] })
+}
+
+pub spec fn expand_run(run: Run) -> [Expanded] {
+  run.ranges.flat_map(range => expand_range(run.title, range))
+}
+
+pub spec fn expand(runs: [Run]) -> [Expanded] { runs.flat_map(run => expand_run(run)) }
+
+pub spec fn as_expanded(folder: Listed) -> Expanded {
+  Expanded { box: folder.box, number: folder.number, title: folder.title, dates: folder.dates }
+}
+
+pub fn fold(folders: [Listed]) -> List<Run> {
+  claim expand(result) == folders.map(folder => as_expanded(folder))
+
+  // No two runs could have been written as one.
+  claim every i in 1..result.size { result[i - 1].title != result[i].title }
+
+  var runs = List<Run>()
+  for done, folder in folders {
+    invariant expand(runs) == folders[..done].map(each => as_expanded(each))
+    invariant every i in 1..runs.size { runs[i - 1].title != runs[i].title }
+
+    if runs.last() is some(run) and run.title == folder.title {
+      runs[runs.size - 1].add(folder)
+    } else {
+      runs.push(Run.of(folder))
+    }
+  }
+
+  runs
+}
+
+fn Run.of(folder: Listed) -> Run {
+  claim expand_run(result) == [as_expanded(folder)] and result.title == folder.title
+
+  Run { title: folder.title, ranges: [Range.of(folder)] }
+}
+
+fn Run.add(edit self, folder: Listed) {
+  proved require folder.title == @title
+  claim expand_run(self) == expand_run(old self) + [as_expanded(folder)] and @title == old @title
+
+  at = @ranges.size - 1
+  if @ranges[at].box == folder.box and @ranges[at].last + 1 == folder.number {
+    @ranges[at].add(folder)
+  } else {
+    @ranges.push(Range.of(folder))
+  }
+}
+
+fn Range.of(folder: Listed) -> Range {
+  claim expand_range(folder.title, result) == [as_expanded(folder)]
+
+  Range { box: folder.box, first: folder.number, last: folder.number, dates: [folder.dates] }
+}
+
+fn Range.add(edit self, folder: Listed) {
+  proved require folder.box == @box and folder.number == @last + 1
+  claim expand_range(folder.title, self)
+    == expand_range(folder.title, old self) + [as_expanded(folder)]
+
+  @last = folder.number
+  @dates.push(folder.dates)
+}
+
+pub fn Run.folder_count(self) -> Int {
+  claim result == expand_run(self).size
+
+  @ranges.sum(range => range.dates.size)
+}
