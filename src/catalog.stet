@@ -2,6 +2,8 @@
 import json { Json }
 import unicode
 
+pub const max_folders = 20_000  // in one finding aid
+
 // A finding aid's id is part of its public address, and names its download.
 pub type AidId = Text
   where 1 <= it.size <= 64 and it.bytes.all(byte => byte is 'a'..='z' | '0'..='9' | '-'),
@@ -15,11 +17,27 @@ pub type Description = Text where it.size <= 50_000
 pub type Dates = Text
   where it.size <= 100 and is_line(it), "must be one line of 1 to 100 bytes, with no outer spaces"
 
+// Why a folder is closed, in words for staff.
+pub type Restriction = Title
+
 // The number of a box, or of a folder in its box.
 pub type Number = Int where 0 <= it <= 999_999
 
 // A finding aid, apart from its container list.
 pub data Aid is Json { title: Title, description: Description, is_published: Bool }
+
+pub data Place is Json { box: Number, number: Number }
+
+// A folder that has any restriction is hidden from the public.
+pub data Folder {
+  box: Number,
+  number: Number,
+  title: Title,
+  dates: Dates,
+  restriction: Restriction?,
+}
+
+pub Folder is Json { writes_null = true }
 
 // Outer spaces are refused because they'd keep titles that look the same from being folded.
 fn is_line(text: Str) -> Bool {

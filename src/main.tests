@@ -1,6 +1,8 @@
 // These tests run the real server on a simulated network, disk and clock.
 import json
+import tasks
 import server/scenarios { Reply, TestClient, anonymous, as_user, kill, start }
+import ./catalog { Folder, Number, Place, Title }
 
 with scenarios
 
@@ -46,5 +48,94 @@ test "a bad id or title is refused by name" {
     for title in ["", "Reed ", "a\nb", "a".repeat(501)] {
       expect add_aid("reed", title).text_at("field") == "title"
     }
+  })
+}
+
+fn letters(box: Number, number: Number, title: Title = "Letters") -> Folder {
+  Folder { box, number, title, dates: "1901", restriction: none }
+}
+
+data Batch is json.Json { folders: List<Folder>, before: Place? = none }
+
+fn add_folders(
+  take folders: List<Folder>,
+  before: Place? = none,
+  by: TestClient = archivist(),
+) -> Reply {
+  by.post("/staff/aids/reed/folders", json.encode(Batch { folders, before }))
+}
+
+fn saved_folders() -> List<Folder> {
+  json.decode<Batch>(archivist().get("/staff/aids/reed/folders").body).folders
+}
+
+// Runs `scene` on a server that has one published finding aid, whose id is "reed".
+fn with_folders(folders: [Folder], scene: fn()) {
+  with_server(() => {
+    expect add_aid("reed").status() == 201
+    expect add_folders(copy folders).status() == 201
+    scene()
+  })
+}
+
+test "folders stay in the order given, and more can be put in among them" {
+  with_folders([letters(9, 1), letters(1, 1), letters(1, 4)], () => {
+    expect add_folders([letters(1, 2), letters(1, 3)], Place { box: 1, number: 4 }).int_at("added")
+      == 2
+    expect add_folders([letters(2, 1)]).status() == 201
+    expect saved_folders().map(folder => "{folder.box}/{folder.number}").join(" ")
+      == "9/1 1/1 1/2 1/3 1/4 2/1"
+  })
+}
+
+test "a refused batch saves none of its folders" {
+  with_folders([letters(1, 1)], () => {
+    expect add_folders([letters(1, 2), letters(1, 1)], Place { box: 1, number: 1 })
+        .text_at("message")
+      == "box 1, folder 1 would be listed twice"
+    expect add_folders([letters(1, 2), letters(1, 2)]).text_at("error") == "folder_taken"
+    expect add_folders([letters(1, 2)], Place { box: 7, number: 7 }).text_at("field") == "before"
+    expect archivist().post("/staff/aids/hale/folders", `{"folders":[]}`).status() == 404
+    expect saved_folders() == [letters(1, 1)]
+  })
+}
+
+test "a folder has to say whether it's restricted" {
+  with_folders([], () => {
+    for rest in ["", `,"restriction":""`, `,"restriction":null,"restricted":true`] {
+      body = `{"folders":[{"box":1,"number":1,"title":"Letters"` + rest + "}]}"
+      expect archivist().post("/staff/aids/reed/folders", body).status() == 400
+    }
+
+    body = `{"folders":[{"box":1,"number":1,"title":"Letters","restriction":null}]}`
+    expect archivist().post("/staff/aids/reed/folders", body).status() == 201
+    expect saved_folders() == [Folder { ..letters(1, 1), dates: "undated" }]
+  })
+}
+
+test "when two archivists add the same folder at once, one batch is saved, and whole" {
+  with_folders([], () => {
+    batches: List<List<Folder>> = [[letters(1, 1), letters(1, 2)], [letters(2, 1), letters(1, 2)]]
+    statuses = simulate(only: [], () => tasks.map_index(2, i => {
+      add_folders(batches[i], by: archivist(["ann", "bo"][i])).status()
+    }))
+
+    expect statuses.sorted() == [201, 409]
+    expect saved_folders() == batches[if statuses[0] == 201 { 0 } else { 1 }]
+  })
+}
+
+// This runs many times, each with a different fault: a crash, a power loss, a full disk or a failed
+// sync, at each write and sync in turn.
+test "whatever fails, a batch is saved whole or not at all, and a retry saves it once" {
+  with_folders([letters(1, 3)], () => {
+    ann = archivist().with_header("idempotency-key", "batch")
+    (batch, before) = ([letters(1, 1), letters(1, 2)], Place { box: 1, number: 3 })
+    whole: List<Folder> = [letters(1, 1), letters(1, 2), letters(1, 3)]
+    reply = simulate(() => add_folders(batch, before, ann))
+    saved = saved_folders()
+    expect saved == whole or (saved == [letters(1, 3)] and reply.end is not :status(201))
+    expect add_folders(batch, before, ann).status() == 201
+    expect saved_folders() == whole
   })
 }

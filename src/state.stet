@@ -3,10 +3,24 @@
 import error
 import server/saved_state { Tx }
 import server/store
-import ./catalog { Aid, AidId }
+import ./catalog { Aid, AidId, Folder, Place, max_folders }
 
-pub type State { aids: store.Table<Text, Aid> = store.Table() }
+// A folder's key is its finding aid's id and its position, so the rows are in the list's order.
+// Positions may have gaps, and change when folders are put in ahead of them.
+pub type State {
+  aids: store.Table<Text, Aid> = store.Table(),
+  folders: store.Table<(Text, Int), Folder, store.InMemory, FolderIndexes> = store.Table(),
+}
+
 pub State is store.Tables
+
+data FolderIndexes { place: store.Index<(Text, Int, Int)> }
+
+FolderIndexes is store.Indexes<(Text, Int), Folder> {
+  fn add_keys(edit self, key: (Text, Int), folder: Folder) {
+    @place.add_unique((key.0, folder.box, folder.number))
+  }
+}
 
 pub const database = saved_state.Database<State>.new()
 
@@ -18,13 +32,59 @@ pub fn State.add_aid(edit self, id: AidId, take aid: Aid) {
   @aids.insert(id, aid)
 }
 
+// A finding aid's whole list, including the restricted folders.
+pub fn State.all_folders(self, id: Str) -> List<Folder> {
+  if not @aids.has(id) { fail error.not_found() }
+  @folders.all().under(id).values()
+}
+
+// Puts `new` in the list ahead of the folder at `before`, or else at its end.
+pub fn State.add_folders(edit self, id: Str, new: [Folder], before: Place?) {
+  if not @aids.has(id) { fail error.not_found() }
+  if @folders.count_under(id) + new.size > max_folders {
+    fail error.conflict("a finding aid can have at most {max_folders} folders", code: "list_full")
+  }
+
+  start = match before {
+    some(place) => error.check_field("before", @position_of(id, place), "isn't in the list")
+    none => @end_position(id)
+  }
+
+  later = @folders.all().under(id).from((id, start)).to_list()
+  for (key, _) in later { @folders.remove(key) }
+  for ((_, position), folder) in later { @folders.insert((id, position + new.size), folder) }
+  for offset, folder in new { @put_folder(id, start + offset, folder) }
+}
+
+fn State.position_of(self, id: Str, place: Place) -> Int? {
+  ((_, position), _) = try @folders.find(it => it.place, (id, place.box, place.number))
+  position
+}
+
+fn State.end_position(self, id: Str) -> Int {
+  [(_, last)] = @folders.all().under(id).reversed().limit(1).keys() else return 0
+  last + 1
+}
+
+fn State.put_folder(edit self, id: Str, position: Int, folder: Folder) {
+  if @folders.has_conflict((id, position), folder) {
+    fail error.conflict(
+      "box {folder.box}, folder {folder.number} would be listed twice",
+      code: "folder_taken",
+    )
+  }
+
+  @folders.put((id, position), folder)
+}
+
 pub State is saved_state.Stored {
   // This runs after every change, whichever route made it. If a rule is broken, nothing is saved.
   fn rules(before: State, after: State, edit tx: Tx) {
-    State { aids } = after  // A new table won't compile until it's listed here.
+    State { aids, folders } = after  // A new table won't compile until it's listed here.
 
     // Only staff can sign in, and a change from a public route has no user.
     is_unchanged = aids.all_changes(before.aids, (_, _, _) => false)
+      and folders.all_changes(before.folders, (_, _, _) => false)
     tx.guard_rule("only staff change a finding aid", is_unchanged or tx.user_id != "")
   }
 }

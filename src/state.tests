@@ -2,6 +2,7 @@
 // would notice if a rule were weakened or removed.
 
 const papers = Aid { title: "Papers", description: "", is_published: true }
+const letters = Folder { box: 1, number: 1, title: "Letters", dates: "1901", restriction: none }
 
 // Returns whether the rules let `user_id` make this edit, starting with one finding aid.
 fn is_allowed(user_id: Str, make_edit: fn(edit State)) -> Bool {
@@ -16,4 +17,5 @@ fn is_allowed(user_id: Str, make_edit: fn(edit State)) -> Bool {
 test "only staff change a finding aid" {
   expect is_allowed("ann", state => state.add_aid("hale", papers))
   expect not is_allowed("", state => state.add_aid("hale", papers))
+  expect not is_allowed("", state => state.add_folders("reed", [letters], none))
 }
