@@ -4,6 +4,8 @@ import error
 import server/saved_state { Tx }
 import server/store
 import ./catalog { Aid, AidId, Folder, Place, max_folders }
+import ./folding { expand }
+import ./publication { Publication, as_shown }
 
 // A folder's key is its finding aid's id and its position, so the rows are in the list's order.
 // Positions may have gaps, and change when folders are put in ahead of them.
@@ -32,10 +34,49 @@ pub fn State.add_aid(edit self, id: AidId, take aid: Aid) {
   @aids.insert(id, aid)
 }
 
+// Returns none for a draft, as if there were no such finding aid.
+pub fn State.publication(self, id: Str) -> Publication? {
+  claim (result is not none) == (@aids.row(id) is some(aid) and aid.is_published)
+
+  // It shows this finding aid's saved folders that have no restriction, and nothing else.
+  claim if result is some(published) {
+    every shown in expand(published.runs) {
+      any folder: Folder {
+        @lists(id, folder) and folder.restriction is none and as_shown(folder) == shown
+      }
+    }
+  }
+
+  claim if result is some(published) {
+    every position: Int {
+      if @folders.row((id, position)) is some(folder) and folder.restriction is none {
+        expand(published.runs).has(as_shown(folder))
+      }
+    }
+  }
+
+  aid = try @aids.get(id)
+  if not aid.is_published { return none }
+  publication.of(aid, @folders_of(id))
+}
+
+spec fn State.lists(self, id: Str, folder: Folder) -> Bool {
+  any key: (Text, Int) { key.0 == id and @folders.row(key) == some(folder) }
+}
+
+fn State.folders_of(self, id: Str) -> List<Folder> {
+  claim every folder in result { @lists(id, folder) }
+  claim every position: Int {
+    if @folders.row((id, position)) is some(folder) { result.has(folder) }
+  }
+
+  @folders.all().under(id).values()
+}
+
 // A finding aid's whole list, including the restricted folders.
 pub fn State.all_folders(self, id: Str) -> List<Folder> {
   if not @aids.has(id) { fail error.not_found() }
-  @folders.all().under(id).values()
+  @folders_of(id)
 }
 
 // Puts `new` in the list ahead of the folder at `before`, or else at its end.

@@ -1,0 +1,56 @@
+// What the public may see of a finding aid. Pages and downloads are made from this alone.
+import ./catalog { Aid, Description, Folder, Title }
+import ./folding { Expanded, Listed, Run, expand }
+
+pub type Publication {
+  pub readonly title: Title,
+  pub readonly description: Description,
+  pub readonly runs: List<Run>,
+  pub readonly folder_count: Int,
+}
+  claim @folder_count == expand(@runs).size
+
+pub spec fn as_shown(folder: Folder) -> Expanded {
+  Expanded { box: folder.box, number: folder.number, title: folder.title, dates: folder.dates }
+}
+
+pub spec fn only_open(folders: [Folder]) -> [Folder] {
+  folders.filter(folder => folder.restriction is none)
+}
+
+// Restricted folders are dropped before the rest are folded, so they can't even split a run.
+pub fn of(aid: Aid, folders: [Folder]) -> Publication {
+  claim expand(result.runs) == only_open(folders).map(folder => as_shown(folder))
+
+  // Nothing is shown but open folders, and none of those is left out.
+  claim every shown in expand(result.runs) {
+    any folder in folders { folder.restriction is none and as_shown(folder) == shown }
+  }
+
+  claim every folder in folders {
+    if folder.restriction is none { expand(result.runs).has(as_shown(folder)) }
+  }
+
+  listed = listed_folders(folders)
+  Publication {
+    title: aid.title,
+    description: aid.description,
+    runs: folding.fold(listed),
+    folder_count: listed.size,
+  }
+}
+
+fn listed_folders(folders: [Folder]) -> List<Listed> {
+  folders.filter(folder => folder.restriction is none).map(folder => Listed {
+    box: folder.box,
+    number: folder.number,
+    title: folder.title,
+    dates: folder.dates,
+  })
+}
+
+// Two lists that differ only in their restricted folders are published alike.
+pub proof fn restricted_folders_leave_no_trace(aid: Aid, one: List<Folder>, other: List<Folder>) {
+  require only_open(one) == only_open(other)
+  claim identical(of(aid, one), of(aid, other))
+}
