@@ -7,12 +7,14 @@ import server/auth
 import server/config
 import server/http
 import server/saved_state
+import ./public
 import ./staff
 import ./state { database }
 
 const staff_role = 1
 
 fn add_routes(edit router: http.Router<Text>) {
+  public.add_routes(edit router)
   staff.add_routes(edit router)
   router.health("/healthz", () => true)
 }

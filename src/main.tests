@@ -139,3 +139,44 @@ test "whatever fails, a batch is saved whole or not at all, and a retry saves it
     expect saved_folders() == whole
   })
 }
+
+fn restricted(box: Number, number: Number, title: Title = "Medical files") -> Folder {
+  Folder { box, number, title, dates: "1950", restriction: "Closed until 2050" }
+}
+
+test "a page has the open folders, folded and counted" {
+  folders = [letters(3, 4), letters(3, 5), restricted(3, 6), letters(4, 1), letters(4, 2, "Maps")]
+  with_folders(folders, () => {
+    shown = anonymous().get("/aids/reed")
+    expect shown.status() == 200 and shown.header("content-type").starts_with("text/html")
+    expect shown.body.contains("<h1>Reed papers</h1>") and shown.body.contains("<p>4 folders.")
+    expect shown.body.contains("""
+      <tbody>
+      <tr><td>Letters</td><td>Box 3, folders 4–5; Box 4, folder 1</td><td>1901</td><td>3</td></tr>
+      <tr><td>Maps</td><td>Box 4, folder 2</td><td>1901</td><td>1</td></tr>
+      </tbody>
+      """)
+
+    expect not ["Medical", "1950", "Closed"].any(secret => shown.body.contains(secret))
+  })
+}
+
+test "a draft looks like a finding aid that doesn't exist" {
+  with_server(() => {
+    missing = anonymous().get("/aids/reed")
+    expect archivist().post("/staff/aids", `{"id":"reed","title":"Reed papers"}`).status() == 201
+    draft = anonymous().get("/aids/reed")
+    expect missing.status() == 404 and draft.status() == 404 and draft.body == missing.body
+  })
+}
+
+test "what staff write isn't taken for markup" {
+  with_server(() => {
+    _ = archivist()
+      .post("/staff/aids", `{"id":"reed","title":"<b>","description":"<b>","is_published":true}`)
+    odd = Folder { ..letters(1, 1, "<b>"), dates: "<b>" }
+    _ = add_folders([odd, letters(1, 2, "<b>"), Folder { ..odd, number: 3, title: "Maps" }])
+    body = anonymous().get("/aids/reed").body
+    expect not body.contains("<b>") and body.count("&lt;b&gt;") == 6
+  })
+}

@@ -1,0 +1,61 @@
+// The public pages' HTML.
+import markup
+import ./folding { Run }
+import ./publication { Publication }
+import ./wording
+
+const style: Html = embed "style.html"
+
+// A longer list of dates starts closed, or it would take up the room that folding saves.
+const max_open_date_lines = 12
+
+pub fn finding_aid(published: Publication) -> Html {
+  rows = published.runs.map(row)
+  document(published.title, """
+    <h1>{published.title}</h1>
+    <p class="description">{published.description}</p>
+    <h2>Container list</h2>
+    <p>{published.folder_count.with_noun("folder", "folders")}.</p>
+    <table>
+    <thead><tr><th>Title</th><th>Location</th><th>Dates</th><th>Folders</th></tr></thead>
+    <tbody>
+    {rows}</tbody>
+    </table>
+    """)
+}
+
+fn row(run: Run) -> Html {
+  "<tr><td>{run.title}</td><td>{wording.location(run)}</td><td>{dates(run)}</td><td>{run.folder_count()}</td></tr>\n"
+}
+
+fn dates(run: Run) -> Html {
+  lines = wording.date_lines(run)
+  if lines is [only] { return "{only}" }
+  items = lines.map(list_item)
+  is_open = lines.size <= max_open_date_lines
+  "<details open={is_open}><summary>By folder</summary><ul>{items}</ul></details>"
+}
+
+fn list_item(line: Str) -> Html { "<li>{line}</li>" }
+
+pub fn not_found() -> Html {
+  document("Not found", "<h1>Not found</h1><p>No finding aid is published at this address.</p>")
+}
+
+fn document(title: Str, content: Html) -> Html {
+  """
+    <!doctype html>
+    <html lang="en">
+    <head>
+    <meta charset="utf-8">
+    <meta name="viewport" content="width=device-width, initial-scale=1">
+    <title>{title}</title>
+    {style}</head>
+    <body>
+    <main>
+    {content}
+    </main>
+    </body>
+    </html>
+    """
+}
