@@ -1,4 +1,5 @@
 // These tests run the real server on a simulated network, disk and clock.
+import csv
 import json
 import tasks
 import server/scenarios { Reply, TestClient, anonymous, as_user, kill, start }
@@ -163,9 +164,10 @@ test "a page has the open folders, folded and counted" {
 
 test "a draft looks like a finding aid that doesn't exist" {
   with_server(() => {
-    missing = anonymous().get("/aids/reed")
+    path = each("/aids/reed", "/aids/reed/containers.csv")
+    missing = anonymous().get(path)
     expect archivist().post("/staff/aids", `{"id":"reed","title":"Reed papers"}`).status() == 201
-    draft = anonymous().get("/aids/reed")
+    draft = anonymous().get(path)
     expect missing.status() == 404 and draft.status() == 404 and draft.body == missing.body
   })
 }
@@ -178,5 +180,20 @@ test "what staff write isn't taken for markup" {
     _ = add_folders([odd, letters(1, 2, "<b>"), Folder { ..odd, number: 3, title: "Maps" }])
     body = anonymous().get("/aids/reed").body
     expect not body.contains("<b>") and body.count("&lt;b&gt;") == 6
+  })
+}
+
+test "the page links to a download that has the same rows" {
+  folders = [letters(3, 4), letters(3, 5), restricted(3, 6), letters(4, 1), letters(4, 2, "Maps")]
+  with_folders(folders, () => {
+    expect anonymous().get("/aids/reed").body.contains(`href="/aids/reed/containers.csv"`)
+    file = anonymous().get("/aids/reed/containers.csv")
+    expect file.header("content-type") == "text/csv; charset=utf-8"
+    expect file.header("content-disposition").contains("reed-containers.csv")
+    expect csv.rows(file.body, ',') == [
+      ["Title", "Location", "Dates", "Folders"],
+      ["Letters", "Box 3, folders 4–5; Box 4, folder 1", "1901", "3"],
+      ["Maps", "Box 4, folder 2", "1901", "1"],
+    ]
   })
 }

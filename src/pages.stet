@@ -9,13 +9,14 @@ const style: Html = embed "style.html"
 // A longer list of dates starts closed, or it would take up the room that folding saves.
 const max_open_date_lines = 12
 
-pub fn finding_aid(published: Publication) -> Html {
+pub fn finding_aid(id: Str, published: Publication) -> Html {
   rows = published.runs.map(row)
   document(published.title, """
     <h1>{published.title}</h1>
     <p class="description">{published.description}</p>
     <h2>Container list</h2>
-    <p>{published.folder_count.with_noun("folder", "folders")}.</p>
+    <p>{published.folder_count.with_noun("folder", "folders")}.
+    <a href="/aids/{id}/containers.csv">Download the list (CSV)</a></p>
     <table>
     <thead><tr><th>Title</th><th>Location</th><th>Dates</th><th>Folders</th></tr></thead>
     <tbody>
