@@ -7,4 +7,4 @@ limits src/main.stet
   // `including` lets an operator link a subfolder to another disk, which they name in MORE_DATA.
   may edit ($DATA or data) including $MORE_DATA
   // Restricted folders and drafts are read only for staff.
-  only src/staff may use src/state.State.all_folders
+  only src/staff may use src/state.State.all_folders, src/state.State.folder, src/state.State.aid

@@ -197,3 +197,77 @@ test "the page links to a download that has the same rows" {
     ]
   })
 }
+
+fn change_folder(box: Int, number: Int, patch: Str, by: TestClient = archivist()) -> Reply {
+  by.patch("/staff/aids/reed/boxes/{box}/folders/{number}", patch)
+}
+
+fn shows_in_both(text: Str) -> Bool {
+  on_page = anonymous().get("/aids/reed").body.contains(text)
+  expect anonymous().get("/aids/reed/containers.csv").body.contains(text) == on_page
+  on_page
+}
+
+test "a restriction shows at once, and lasts until it's lifted" {
+  with_folders([letters(1, 1), letters(1, 2), letters(1, 3)], () => {
+    expect shows_in_both("Box 1, folders 1–3")
+    expect change_folder(1, 2, `{"restriction":"Closed"}`).status() == 200
+    expect shows_in_both("Box 1, folder 1; Box 1, folder 3")
+    expect change_folder(1, 2, `{"title":"Diary"}`).text_at("restriction") == "Closed"
+    expect not shows_in_both("Diary")
+    expect change_folder(1, 2, `{"restriction":null}`).status() == 200
+    expect shows_in_both("Diary")
+  })
+}
+
+test "an edit doesn't undo a restriction that's made at the same time" {
+  with_folders([letters(1, 1)], () => {
+    patches = [`{"restriction":"Closed"}`, `{"title":"Diary"}`]
+    statuses = simulate(only: [], () => tasks.map_index(2, i => {
+      change_folder(1, 1, patches[i], archivist(["ann", "bo"][i])).status()
+    }))
+
+    expect statuses == [200, 200]
+    expect saved_folders() == [Folder { ..letters(1, 1, "Diary"), restriction: "Closed" }]
+  })
+}
+
+test "a folder can be renumbered or removed, and the others keep their order" {
+  with_folders([letters(1, 1), letters(1, 9), letters(1, 3), letters(1, 4)], () => {
+    expect change_folder(1, 9, `{"number":3}`).text_at("error") == "folder_taken"
+    expect change_folder(1, 9, `{"number":2}`).status() == 200
+    expect change_folder(1, 9, `{"number":2}`).status() == 404
+    expect shows_in_both("Box 1, folders 1–4")
+    expect archivist().delete("/staff/aids/reed/boxes/1/folders/3").status() == 204
+    expect archivist().delete("/staff/aids/reed/boxes/1/folders/3").status() == 404
+    expect shows_in_both("Box 1, folders 1–2; Box 1, folder 4")
+    expect add_folders([letters(1, 3)], Place { box: 1, number: 4 }).status() == 201
+    expect add_folders([letters(1, 5)]).status() == 201
+    expect shows_in_both("Box 1, folders 1–5")
+  })
+}
+
+test "a finding aid can be withdrawn, retitled and published again" {
+  with_folders([letters(1, 1)], () => {
+    expect shows_in_both("Letters")
+    expect archivist().patch("/staff/aids/reed", `{"is_published":false}`).status() == 200
+    expect archivist().patch("/staff/aids/reed", `{"title":"Reed family"}`).status() == 200
+    expect archivist().get("/staff/aids/reed").text_at("title") == "Reed family"
+    expect not shows_in_both("Letters")
+    expect archivist().patch("/staff/aids/reed", `{"is_published":true}`).status() == 200
+    expect shows_in_both("Letters") and anonymous().get("/aids/reed").contains("Reed family")
+  })
+}
+
+test "removing a finding aid removes its folders, and no other's" {
+  with_folders([letters(1, 1)], () => {
+    _ = add_aid("reed-2")
+    _ = archivist()
+      .post("/staff/aids/reed-2/folders", json.encode(Batch { folders: [letters(1, 1, "Maps")] }))
+    expect shows_in_both("Letters") and not shows_in_both("Maps")
+    expect archivist().delete("/staff/aids/reed").status() == 204
+    expect anonymous().get("/aids/reed").status() == 404
+    expect add_aid("reed").status() == 201
+    expect not shows_in_both("Letters") and anonymous().get("/aids/reed-2").contains("Maps")
+  })
+}

@@ -8,8 +8,13 @@ import ./state { database }
 
 pub fn add_routes(edit router: http.Router<Text>) {
   router.write("POST /staff/aids", add_aid)
+  router.read("GET /staff/aids/:id", show_aid)
+  router.write("PATCH /staff/aids/:id", change_aid)
+  router.write("DELETE /staff/aids/:id", remove_aid)
   router.read("GET /staff/aids/:id/folders", list_folders)
   router.write("POST /staff/aids/:id/folders", add_folders)
+  router.write("PATCH /staff/aids/:id/boxes/:box/folders/:number", change_folder)
+  router.write("DELETE /staff/aids/:id/boxes/:box/folders/:number", remove_folder)
 }
 
 data AidReply is Json { id: Text, title: Text, description: Text, is_published: Bool }
@@ -30,6 +35,26 @@ fn add_aid(caller: Staff<Text>, request: Request, new: NewAid) -> Response {
   database.write(request, caller, (state, _) => {
     state.add_aid(new.id, aid)
     Created(aid_reply(new.id, aid)).respond()
+  })
+}
+
+fn show_aid(_: Staff<Text>, request: Request, id: Str) -> AidReply {
+  database.read(request, state => aid_reply(id, state.aid(id)))
+}
+
+fn change_aid(caller: Staff<Text>, request: Request, id: Str, patch: http.Patch<Aid>) -> Response {
+  database.write(request, caller, (state, _) => {
+    // allow(mass-assignment): an Aid holds only what staff enter
+    aid = patch.applied_to(state.aid(id))
+    state.replace_aid(id, aid)
+    http.json_of(200, aid_reply(id, aid))
+  })
+}
+
+fn remove_aid(caller: Staff<Text>, request: Request, id: Str) -> Response {
+  database.write(request, caller, (state, _) => {
+    state.remove_aid(id)
+    http.empty(204)
   })
 }
 
@@ -64,5 +89,37 @@ fn add_folders(caller: Staff<Text>, request: Request, id: Str, new: NewFolders) 
   database.write(request, caller, (state, _) => {
     state.add_folders(id, folders, new.before)
     Created(AddedReply { added: folders.size }).respond()
+  })
+}
+
+// No route replaces a whole folder or list, since an edit that began from an old copy could then
+// undo a colleague's restriction.
+fn change_folder(
+  caller: Staff<Text>,
+  request: Request,
+  id: Str,
+  box: Number,
+  number: Number,
+  patch: http.Patch<Folder>,
+) -> Response {
+  place = Place { box, number }
+  database.write(request, caller, (state, _) => {
+    // allow(mass-assignment): a Folder holds only what staff enter
+    folder = patch.applied_to(state.folder(id, place))
+    state.replace_folder(id, place, folder)
+    http.json_of(200, folder)
+  })
+}
+
+fn remove_folder(
+  caller: Staff<Text>,
+  request: Request,
+  id: Str,
+  box: Number,
+  number: Number,
+) -> Response {
+  database.write(request, caller, (state, _) => {
+    state.remove_folder(id, Place { box, number })
+    http.empty(204)
   })
 }

@@ -34,6 +34,19 @@ pub fn State.add_aid(edit self, id: AidId, take aid: Aid) {
   @aids.insert(id, aid)
 }
 
+pub fn State.aid(self, id: Str) -> Aid { error.found(@aids.get(id)) }
+
+pub fn State.replace_aid(edit self, id: Str, take aid: Aid) {
+  if not @aids.has(id) { fail error.not_found() }
+  @aids.put(id, aid)
+}
+
+pub fn State.remove_aid(edit self, id: Str) {
+  if not @aids.has(id) { fail error.not_found() }
+  @aids.remove(id)
+  _ = @folders.remove_range(:under(id))
+}
+
 // Returns none for a draft, as if there were no such finding aid.
 pub fn State.publication(self, id: Str) -> Publication? {
   claim (result is not none) == (@aids.row(id) is some(aid) and aid.is_published)
@@ -97,6 +110,19 @@ pub fn State.add_folders(edit self, id: Str, new: [Folder], before: Place?) {
   for offset, folder in new { @put_folder(id, start + offset, folder) }
 }
 
+pub fn State.folder(self, id: Str, place: Place) -> Folder {
+  error.found(@folders.find(it => it.place, (id, place.box, place.number))).1
+}
+
+// The folder keeps its position in the list, even if its numbers change.
+pub fn State.replace_folder(edit self, id: Str, place: Place, folder: Folder) {
+  @put_folder(id, error.found(@position_of(id, place)), folder)
+}
+
+pub fn State.remove_folder(edit self, id: Str, place: Place) {
+  @folders.remove((id, error.found(@position_of(id, place))))
+}
+
 fn State.position_of(self, id: Str, place: Place) -> Int? {
   ((_, position), _) = try @folders.find(it => it.place, (id, place.box, place.number))
   position
@@ -127,5 +153,13 @@ pub State is saved_state.Stored {
     is_unchanged = aids.all_changes(before.aids, (_, _, _) => false)
       and folders.all_changes(before.folders, (_, _, _) => false)
     tx.guard_rule("only staff change a finding aid", is_unchanged or tx.user_id != "")
+
+    // Otherwise a new finding aid could inherit, and publish, the folders of one that had its id.
+    has_aid = folders.all_changes(before.folders, ((id, _), _, new) => new is none or aids.has(id))
+      and aids.all_changes(
+        before.aids,
+        (id, _, new) => new is not none or folders.count_under(id) == 0,
+      )
+    tx.guard_rule("every folder belongs to a finding aid", has_aid)
   }
 }

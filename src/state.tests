@@ -4,10 +4,11 @@
 const papers = Aid { title: "Papers", description: "", is_published: true }
 const letters = Folder { box: 1, number: 1, title: "Letters", dates: "1901", restriction: none }
 
-// Returns whether the rules let `user_id` make this edit, starting with one finding aid.
+// Returns whether the rules let `user_id` make this edit, starting with one finding aid and folder.
 fn is_allowed(user_id: Str, make_edit: fn(edit State)) -> Bool {
   var before = State {}
   before.add_aid("reed", papers)
+  before.add_folders("reed", [Folder { ..letters, box: 9 }], none)
   var after = copy before, tx = saved_state.fake_tx(user_id, Moment.epoch())
   make_edit(edit after)
   saved_state.run_rules(before, after, edit tx)
@@ -18,4 +19,10 @@ test "only staff change a finding aid" {
   expect is_allowed("ann", state => state.add_aid("hale", papers))
   expect not is_allowed("", state => state.add_aid("hale", papers))
   expect not is_allowed("", state => state.add_folders("reed", [letters], none))
+}
+
+test "every folder belongs to a finding aid" {
+  expect not is_allowed("ann", state => state.folders.insert(("hale", 0), letters))
+  expect not is_allowed("ann", state => state.aids.remove("reed"))
+  expect is_allowed("ann", state => state.remove_aid("reed"))
 }
