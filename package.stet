@@ -7,4 +7,5 @@ limits src/main.stet
   // `including` lets an operator link a subfolder to another disk, which they name in MORE_DATA.
   may edit ($DATA or data) including $MORE_DATA
   // Restricted folders and drafts are read only for staff.
-  only src/staff may use src/state.State.all_folders, src/state.State.folder, src/state.State.aid
+  only src/staff may use src/state.State.all_folders, src/state.State.folder
+  only src/staff may use src/state.State.all_aids, src/state.State.aid

@@ -271,3 +271,36 @@ test "removing a finding aid removes its folders, and no other's" {
     expect not shows_in_both("Letters") and anonymous().get("/aids/reed-2").contains("Maps")
   })
 }
+
+test "the front page lists published finding aids by title, and staff see drafts too" {
+  with_server(() => {
+    _ = add_aid("a", "Zorn papers")
+    _ = add_aid("b", "de Witt papers")
+    _ = add_aid("c", "Secret papers", is_published: false)
+    expect anonymous().get("/").body.contains("""
+      <ul>
+      <li><a href='/aids/b'>de Witt papers</a></li>
+      <li><a href='/aids/a'>Zorn papers</a></li>
+      </ul>
+      """)
+
+    expect archivist().get("/staff/aids").text_at("aids.2.title") == "Secret papers"
+  })
+}
+
+test "long lists of finding aids go on to another page" {
+  with_server(() => {
+    for i in 0..=200 {
+      _ = add_aid("ms-{i.zero_pad(3)}", "Papers & maps {i.zero_pad(3)}")
+    }
+
+    first = anonymous().get("/").body
+    link = (first.cut_text("rel='next' href='").1 else panic("no link")).cut('\'').0
+    second = anonymous().get(link).body
+    expect first.count("<li>") == 200 and second.count("<li>") == 1
+    expect second.contains("/aids/ms-200") and not second.contains("rel='next'")
+
+    next = archivist().get("/staff/aids").text_at("next")
+    expect archivist().get("/staff/aids?from={next}").text_at("aids.0.id") == "ms-200"
+  })
+}

@@ -9,6 +9,24 @@ const style: Html = embed "style.html"
 // A longer list of dates starts closed, or it would take up the room that folding saves.
 const max_open_date_lines = 12
 
+// `aids` has each one's id and title, and `next` is the cursor of the next page.
+pub fn index(aids: [(Text, Text)], next: Text?) -> Html {
+  if aids.is_empty() {
+    return document("Finding aids", "<h1>Finding aids</h1><p>There are none here yet.</p>")
+  }
+
+  items = aids.map(((id, title)) => aid_link(id, title))
+  more: Html = if next is some(cursor) {
+    "<p><a rel='next' href='/?from={cursor}'>More</a></p>"
+  } else {
+    ""
+  }
+
+  document("Finding aids", "<h1>Finding aids</h1>\n<ul>\n{items}</ul>\n{more}")
+}
+
+fn aid_link(id: Str, title: Str) -> Html { "<li><a href='/aids/{id}'>{title}</a></li>\n" }
+
 pub fn finding_aid(id: Str, published: Publication) -> Html {
   rows = published.runs.map(row)
   document(published.title, """
@@ -53,6 +71,7 @@ fn document(title: Str, content: Html) -> Html {
     <title>{title}</title>
     {style}</head>
     <body>
+    <nav><a href="/">All finding aids</a></nav>
     <main>
     {content}
     </main>

@@ -8,8 +8,16 @@ import ./pages
 import ./state { database }
 
 pub fn add_routes(edit router: http.Router<Text>) {
+  router.read("GET /", show_index)
   router.read("GET /aids/:id", show_page)
   router.read("GET /aids/:id/containers.csv", send_download)
+}
+
+data Cursor is http.Query { from: Text = "" }
+
+fn show_index(_: Anyone, request: Request, cursor: Cursor) -> Response {
+  aids = database.read(request, state => state.published_aids(cursor.from))
+  page.html(200, pages.index(aids.items, aids.next))
 }
 
 fn show_page(_: Anyone, request: Request, id: Str) -> Response {

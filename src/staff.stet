@@ -7,6 +7,7 @@ import ./catalog { Aid, AidId, Dates, Description, Folder, Number, Place, Restri
 import ./state { database }
 
 pub fn add_routes(edit router: http.Router<Text>) {
+  router.read("GET /staff/aids", list_aids)
   router.write("POST /staff/aids", add_aid)
   router.read("GET /staff/aids/:id", show_aid)
   router.write("PATCH /staff/aids/:id", change_aid)
@@ -21,6 +22,15 @@ data AidReply is Json { id: Text, title: Text, description: Text, is_published: 
 
 fn aid_reply(id: Str, aid: Aid) -> AidReply {
   AidReply { id, title: aid.title, description: aid.description, is_published: aid.is_published }
+}
+
+data Cursor is http.Query { from: Text = "" }
+data AidsReply { aids: List<AidReply>, next: Text? }
+AidsReply is Json { writes_null = true }
+
+fn list_aids(_: Staff<Text>, request: Request, cursor: Cursor) -> AidsReply {
+  page = database.read(request, state => state.all_aids(cursor.from))
+  AidsReply { aids: page.items.map(((id, aid)) => aid_reply(id, aid)), next: page.next }
 }
 
 data NewAid is Json {

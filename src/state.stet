@@ -1,6 +1,7 @@
 // The stored data. Rows are kept in memory, and each change is synced to a log on disk before its
 // response is sent.
 import error
+import unicode
 import server/saved_state { Tx }
 import server/store
 import ./catalog { Aid, AidId, Folder, Place, max_folders }
@@ -10,11 +11,19 @@ import ./publication { Publication, as_shown }
 // A folder's key is its finding aid's id and its position, so the rows are in the list's order.
 // Positions may have gaps, and change when folders are put in ahead of them.
 pub type State {
-  aids: store.Table<Text, Aid> = store.Table(),
+  aids: store.Table<Text, Aid, store.InMemory, AidIndexes> = store.Table(),
   folders: store.Table<(Text, Int), Folder, store.InMemory, FolderIndexes> = store.Table(),
 }
 
 pub State is store.Tables
+
+data AidIndexes { published_title: store.Index<Text> }
+
+AidIndexes is store.Indexes<Text, Aid> {
+  fn add_keys(edit self, _id: Text, aid: Aid) {
+    if aid.is_published { @published_title.add(unicode.nfd(unicode.lower(aid.title))) }
+  }
+}
 
 data FolderIndexes { place: store.Index<(Text, Int, Int)> }
 
@@ -32,6 +41,22 @@ pub fn State.add_aid(edit self, id: AidId, take aid: Aid) {
   }
 
   @aids.insert(id, aid)
+}
+
+const aids_per_page = 200
+
+// One page of the published finding aids' ids and titles, in order of title.
+pub fn State.published_aids(self, cursor: Str) -> store.Page<(Text, Text)> {
+  @aids.all_by(it => it.published_title).page<(Text, Text)>(
+    cursor,
+    aids_per_page,
+    (id, aid) => (id, aid.title),
+  )
+}
+
+// One page of all the finding aids, including drafts, in order of id.
+pub fn State.all_aids(self, cursor: Str) -> store.Page<(Text, Aid)> {
+  @aids.all().page<(Text, Aid)>(cursor, aids_per_page, (id, aid) => (id, aid))
 }
 
 pub fn State.aid(self, id: Str) -> Aid { error.found(@aids.get(id)) }
