@@ -4,6 +4,7 @@ import cores
 import settings
 import system
 import server/auth
+import server/compression
 import server/config
 import server/http
 import server/saved_state
@@ -42,6 +43,7 @@ fn main() {
         http.coded_errors,
         add_routes,
         store: database.upkeep(),
+        order: compression.Gzipped(),
       )
     })
   }

@@ -1,5 +1,6 @@
 // These tests run the real server on a simulated network, disk and clock.
 import csv
+import gzip
 import json
 import tasks
 import server/scenarios { Reply, TestClient, anonymous, as_user, kill, start }
@@ -302,5 +303,34 @@ test "long lists of finding aids go on to another page" {
 
     next = archivist().get("/staff/aids").text_at("next")
     expect archivist().get("/staff/aids?from={next}").text_at("aids.0.id") == "ms-200"
+  })
+}
+
+fn long_list() -> List<Folder> { List.filled_by(100, i => letters(1, i, "Letters {i}")) }
+
+test "a large page or download is compressed for a client that accepts it" {
+  with_folders(long_list(), () => {
+    path = each("/aids/reed", "/aids/reed/containers.csv")
+    plain = anonymous().get(path)
+    packed = anonymous().with_header("accept-encoding", "gzip").get(path)
+    expect packed.header("content-encoding") == "gzip" and plain.contains("Letters 99")
+    expect packed.bytes().size < plain.bytes().size / 3
+    expect gzip.decompress(packed.bytes(), 1 << 20) == plain.bytes()
+  })
+}
+
+test "a reload gets 304 until what's shown changes" {
+  with_folders(long_list() + [restricted(2, 1)], () => {
+    path = each("/aids/reed", "/aids/reed/containers.csv")
+    first = anonymous().get(path)
+    expect first.header("cache-control") == "no-cache"
+    reader = anonymous().with_header("if-none-match", first.header("etag"))
+    expect reader.get(path).status() == 304
+
+    expect change_folder(2, 1, `{"title":"Wills"}`).status() == 200
+    expect reader.get(path).status() == 304
+
+    expect change_folder(1, 99, `{"restriction":"Closed"}`).status() == 200
+    expect reader.get(path).status() == 200 and not reader.get(path).contains("Letters 99")
   })
 }

@@ -1,10 +1,14 @@
 // The routes that researchers use.
+import codec
+import sha256
+import server/compression { Precompressed }
 import server/http { Anyone, Request, Response }
 import server/page
 import server/sheets
 import server/verbs { Verbs }
 import ./download
 import ./pages
+import ./publication { Publication }
 import ./state { database }
 
 pub fn add_routes(edit router: http.Router<Text>) {
@@ -20,16 +24,35 @@ fn show_index(_: Anyone, request: Request, cursor: Cursor) -> Response {
   page.html(200, pages.index(aids.items, aids.next))
 }
 
-fn show_page(_: Anyone, request: Request, id: Str) -> Response {
-  database.read(request, state => {
-    published = state.publication(id) else return page.html(404, pages.not_found())
-    page.html(200, pages.finding_aid(id, published))
-  })
-}
+type Form = web_page | spreadsheet
+
+fn show_page(_: Anyone, request: Request, id: Str) -> Response { serve(request, id, :web_page) }
 
 fn send_download(_: Anyone, request: Request, id: Str) -> Response {
-  database.read(request, state => {
-    published = state.publication(id) else return page.html(404, pages.not_found())
-    sheets.download("{id}-containers.csv", download.container_list(published))
-  })
+  serve(request, id, :spreadsheet)
+}
+
+fn serve(request: Request, id: Str, form: Form) -> Response {
+  rendered = database.read(
+    request,
+    state => state.publication(id).map(published => render(id, published, form)),
+  ) else return page.html(404, pages.not_found())
+
+  rendered.response_for(request)
+}
+
+fn render(id: Str, published: Publication, form: Form) -> Precompressed {
+  response = match form {
+    :web_page => page.html(200, pages.finding_aid(id, published))
+    :spreadsheet => sheets.download("{id}-containers.csv", download.container_list(published))
+  }
+
+  // The tag comes from the body, so it doesn't give away an edit to a restricted folder. It's weak
+  // since a response with a strong one isn't compressed.
+  body = response.bytes() else panic("a page or a sheet is in memory")
+  version = http.Version { tag: codec.hex(sha256.sha256(body)), weak: true }
+
+  // A browser may keep a copy, but has to ask before showing it, so that a restriction holds at
+  // once.
+  Precompressed(response.header("etag", version.etag()).header("cache-control", "no-cache"))
 }
