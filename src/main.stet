@@ -9,6 +9,7 @@ import server/config
 import server/http
 import server/saved_state
 import ./public
+import ./render_cache
 import ./staff
 import ./state { database }
 
@@ -33,7 +34,7 @@ fn main() {
 
   // Check the settings first, since opening the data may upgrade it, and that can't be undone.
   http_config.validate(host)
-  with saved_state.Store = database.open() {
+  with saved_state.Store = database.open(), render_cache.Rendered = render_cache.new() {
     cores.each(config.core_count(port), _ => {
       http.serve(
         host,

@@ -334,3 +334,29 @@ test "a reload gets 304 until what's shown changes" {
     expect reader.get(path).status() == 200 and not reader.get(path).contains("Letters 99")
   })
 }
+
+test "readers who reload during a restriction don't leave an old copy for later ones" {
+  with_folders([letters(1, 1), letters(1, 2, "Diary")], () => {
+    _ = simulate(only: [], () => tasks.map_index(4, i => {
+      if i == 0 {
+        expect change_folder(1, 2, `{"restriction":"Closed"}`).status() == 200
+        expect not shows_in_both("Diary")
+      } else {
+        expect anonymous().get("/aids/reed").status() == 200
+        expect anonymous().get("/aids/reed/containers.csv").status() == 200
+      }
+    }))
+
+    expect shows_in_both("Letters") and not shows_in_both("Diary")
+  })
+}
+
+test "whatever fails, the public sees a restriction if it was saved" {
+  with_folders([letters(1, 1), letters(1, 2, "Diary")], () => {
+    expect shows_in_both("Diary")
+    reply = simulate(() => change_folder(1, 2, `{"restriction":"Closed"}`))
+    is_saved = saved_folders()[1].restriction is not none
+    expect is_saved or reply.end is not :status(200)
+    expect shows_in_both("Diary") == not is_saved
+  })
+}

@@ -4,11 +4,13 @@ import sha256
 import server/compression { Precompressed }
 import server/http { Anyone, Request, Response }
 import server/page
+import server/saved_state
 import server/sheets
 import server/verbs { Verbs }
 import ./download
 import ./pages
 import ./publication { Publication }
+import ./render_cache { Rendered }
 import ./state { database }
 
 pub fn add_routes(edit router: http.Router<Text>) {
@@ -33,15 +35,21 @@ fn send_download(_: Anyone, request: Request, id: Str) -> Response {
 }
 
 fn serve(request: Request, id: Str, form: Form) -> Response {
-  rendered = database.read(
-    request,
-    state => state.publication(id).map(published => render(id, published, form)),
-  ) else return page.html(404, pages.not_found())
+  // The version and the folders have to come from the same moment's state.
+  current = database.state()
+  (key, version) = ("{form.name}/{id}", copy current.version)
+  if Rendered.get(key, version) is some(kept) { return kept.response_for(request) }
 
-  rendered.response_for(request)
+  (response, size) = saved_state.read(request, current, state => {
+    state.publication(id).map(published => render(id, published, form))
+  }) else return page.html(404, pages.not_found())
+
+  Rendered.put(key, version, response, size)
+  response.response_for(request)
 }
 
-fn render(id: Str, published: Publication, form: Form) -> Precompressed {
+// Also returns the size of the plain body.
+fn render(id: Str, published: Publication, form: Form) -> (Frozen<Precompressed>, Size) {
   response = match form {
     :web_page => page.html(200, pages.finding_aid(id, published))
     :spreadsheet => sheets.download("{id}-containers.csv", download.container_list(published))
@@ -54,5 +62,6 @@ fn render(id: Str, published: Publication, form: Form) -> Precompressed {
 
   // A browser may keep a copy, but has to ask before showing it, so that a restriction holds at
   // once.
-  Precompressed(response.header("etag", version.etag()).header("cache-control", "no-cache"))
+  tagged = response.header("etag", version.etag()).header("cache-control", "no-cache")
+  (Frozen.of(Precompressed(tagged)), body.size)
 }

@@ -13,6 +13,8 @@ import ./publication { Publication, as_shown }
 pub type State {
   aids: store.Table<Text, Aid, store.InMemory, AidIndexes> = store.Table(),
   folders: store.Table<(Text, Int), Folder, store.InMemory, FolderIndexes> = store.Table(),
+  // Every change makes a new one, so a response that was made from this version is up to date.
+  pub readonly version: Text = "",
 }
 
 pub State is store.Tables
@@ -170,9 +172,12 @@ fn State.put_folder(edit self, id: Str, position: Int, folder: Folder) {
 }
 
 pub State is saved_state.Stored {
+  fn add_to_change(_before: State, edit after: State, edit tx: Tx) { after.version = tx.new_id() }
+
   // This runs after every change, whichever route made it. If a rule is broken, nothing is saved.
   fn rules(before: State, after: State, edit tx: Tx) {
-    State { aids, folders } = after  // A new table won't compile until it's listed here.
+    // A new table won't compile until it's listed here.
+    State { aids, folders, version: _ } = after
 
     // Only staff can sign in, and a change from a public route has no user.
     is_unchanged = aids.all_changes(before.aids, (_, _, _) => false)
