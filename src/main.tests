@@ -3,7 +3,10 @@ import csv
 import gzip
 import json
 import tasks
+import server/access_test { Customer }
+import server/request_search
 import server/scenarios { Reply, TestClient, anonymous, as_user, kill, start }
+import server/two_worlds
 import ./catalog { Folder, Number, Place, Title }
 
 with scenarios
@@ -359,4 +362,56 @@ test "whatever fails, the public sees a restriction if it was saved" {
     expect is_saved or reply.end is not :status(200)
     expect shows_in_both("Diary") == not is_saved
   })
+}
+
+test "every route but the public ones refuses a stranger" {
+  with_folders([restricted(1, 1)], () => {
+    public_paths = ["/", "/aids/:id", "/aids/:id/containers.csv", "/healthz"]
+    routes = scenarios.served_routes().filter(((_, path)) => not public_paths.has(path))
+    expect routes.size == 9
+    for (method, pattern) in routes {
+      path = pattern.replace(":id", "reed").replace(":box", "1").replace(":number", "1")
+      for stranger in [anonymous(), archivist("mallory")] {
+        expect stranger.call(method, path, if method == "GET" { "" } else { "\{}" }).status() == 401
+      }
+    }
+  })
+}
+
+// These run in two worlds, of which only one has the secret. A researcher then tries every route,
+// and the test fails if they're sent anything different.
+test "a researcher can't tell that a restricted folder was added" {
+  two_worlds.run(with_server, worlds => {
+    _ = add_aid("reed")
+    _ = add_folders([letters(1, 1), letters(1, 2)])
+    _ = worlds.secretly(owner: archivist(), outsiders: [anonymous()], () => {
+      add_folders([restricted(7, 1)], Place { box: 1, number: 2 })
+    })
+
+    worlds.also_get(["/aids/reed", "/aids/reed/containers.csv"])
+  })
+}
+
+test "a researcher can't tell that there's a draft" {
+  two_worlds.run(with_server, worlds => {
+    _ = worlds.secretly(owner: archivist(), outsiders: [anonymous()], () => {
+      add_aid("reed", is_published: false)
+    })
+
+    worlds.also_get(["/aids/reed", "/aids/reed/containers.csv"])
+  })
+}
+
+fn set_up_collection(name: Str) -> Customer {
+  _ = add_aid(name)
+  folders = json.encode(Batch { folders: [letters(1, 1), restricted(1, 2), letters(1, 3)] })
+  _ = archivist().post("/staff/aids/{name}/folders", folders)
+  _ = archivist().patch("/staff/aids/{name}/boxes/1/folders/3", `{"title":"Maps"}`)
+  Customer { people: [archivist("ann"), archivist("bo")] }
+}
+
+// This sends thousands of generated requests, and fails if one breaks a rule in state.stet, causes
+// a panic or gets a 500.
+test "no sequence of requests breaks a rule" (seed: request_search.Seed) {
+  request_search.run(with_server, seed, set_up_collection)
 }
