@@ -28,12 +28,14 @@ pub fn index(aids: [(Text, Text)], next: Text?) -> Html {
 fn aid_link(id: Str, title: Str) -> Html { "<li><a href='/aids/{id}'>{title}</a></li>\n" }
 
 pub fn finding_aid(id: Str, published: Publication) -> Html {
+  count = published.folder_count
+  noun = if count == 1 { "folder" } else { "folders" }
   rows = published.runs.map(row)
   document(published.title, """
     <h1>{published.title}</h1>
     <p class="description">{published.description}</p>
     <h2>Container list</h2>
-    <p>{published.folder_count.with_noun("folder", "folders")}.
+    <p>{count.with_commas()} {noun}.
     <a href="/aids/{id}/containers.csv">Download the list (CSV)</a></p>
     <table>
     <thead><tr><th>Title</th><th>Location</th><th>Dates</th><th>Folders</th></tr></thead>

@@ -11,11 +11,15 @@ pub fn add_routes(edit router: http.Router<Text>) {
   router.write("POST /staff/aids", add_aid)
   router.read("GET /staff/aids/:id", show_aid)
   router.write("PATCH /staff/aids/:id", change_aid)
-  router.write("DELETE /staff/aids/:id", remove_aid)
   router.read("GET /staff/aids/:id/folders", list_folders)
-  router.write("POST /staff/aids/:id/folders", add_folders)
   router.write("PATCH /staff/aids/:id/boxes/:box/folders/:number", change_folder)
   router.write("DELETE /staff/aids/:id/boxes/:box/folders/:number", remove_folder)
+
+  // These may move or remove all of a list's folders in one change.
+  router.with(http.Options { cpu: 3s }, group => {
+    group.write("POST /staff/aids/:id/folders", add_folders)
+    group.write("DELETE /staff/aids/:id", remove_aid)
+  })
 }
 
 data AidReply is Json { id: Text, title: Text, description: Text, is_published: Bool }

@@ -1,0 +1,107 @@
+// Takes the largest container list through the built server, and across a kill.
+//
+// It's run in an empty folder, with the program's path in PROGRAM, a free port in PORT, and that
+// port's address in URL.
+import csv
+import exec
+import json { Json }
+import settings
+import web
+
+const token: Literal = "a-token-for-this-test-only"
+const folder_count = 20_000
+const batch_size = 500
+
+data Folder { box: Int, number: Int, title: Text, dates: Text, restriction: Text? }
+Folder is Json { writes_null = true }
+
+data Place { box: Int, number: Int }
+data Batch is Json { folders: List<Folder>, before: Place? = none }
+
+// Each field is as long as it can be, and is mostly of the character whose escape is longest. Only
+// the last folder is restricted.
+fn folder_at(index: Int) -> Folder {
+  Folder {
+    box: 1 + index / 20,
+    number: 1 + index % 20,
+    title: "\"".repeat(495) + index.zero_pad(5),
+    dates: "\"".repeat(100),
+    restriction: if index == folder_count - 1 { "\"".repeat(500) } else { none },
+  }
+}
+
+// Starts the server, and waits until it says that it's ready.
+fn start() -> exec.Child {
+  program = settings.program("PROGRAM") else panic("PROGRAM isn't set")
+  options = exec.Start {
+    output: :pipe,
+    error: :inherit,
+    overrides: exec.any_environment(),
+    settings: [exec.EnvVar { name: "STAFF_TOKENS", value: "ann:{token}" }],
+  }
+
+  :started(server) = exec.start(program, options) else panic("the server didn't start")
+  if Exec.stream(server, :output)?.next() is none { panic("the server didn't start") }
+  server
+}
+
+fn add(staff: web.Client, batch: Batch) {
+  _ = staff.post("/staff/aids/big/folders", :json(json.encode(batch)))
+}
+
+fn fill(staff: web.Client) {
+  _ = staff.post("/staff/aids", :json(`{"id":"big","title":"Big","is_published":true}`))
+  for from in 1..folder_count by batch_size {
+    size = min(batch_size, folder_count - from)
+    add(staff, Batch { folders: List.filled_by(size, i => folder_at(from + i)) })
+  }
+
+  // This moves every other folder.
+  add(staff, Batch { folders: [folder_at(0)], before: Place { box: 1, number: 2 } })
+
+  extra = json.encode(Batch { folders: [folder_at(folder_count)] })
+  refusal =
+    staff.send("/staff/aids/big/folders", web.Request { method: "POST", body: :json(extra) })
+  if not (refusal is :response(reply) and reply.status == 409) {
+    panic("a full list took another folder")
+  }
+}
+
+fn fetch(client: web.Client, path: Url) -> Text {
+  client.request(path, web.Request { decompress: true, max_body: 100 << 20 }).text()
+}
+
+fn check_lists(staff: web.Client, reader: web.Client) {
+  saved = json.decode<Batch>(fetch(staff, "/staff/aids/big/folders")).folders
+  if saved != List.filled_by(folder_count, folder_at) { panic("the saved list is wrong") }
+
+  page = fetch(reader, "/aids/big")
+  if page.count("<tr><td>") != 19_999 or not page.contains("19,999 folders") {
+    panic("the page is wrong")
+  }
+
+  rows = csv.rows(fetch(reader, "/aids/big/containers.csv"), ',')
+  wanted: List<List<Text>> = saved[..folder_count - 1].map(folder => [
+    folder.title,
+    "Box {folder.box}, folder {folder.number}",
+    folder.dates,
+    "1",
+  ])
+
+  if rows[1..] != wanted { panic("the download is wrong") }
+}
+
+fn main() {
+  url = settings.url("URL") else panic("URL isn't set")
+  reader = web.Client { site: web.site(url) }
+  staff = web.Client { site: web.site(url), auth: web.bearer_from_secret(copy token, url) }
+  var server = start()
+  fill(staff)
+
+  _ = exec.stop(server, :kill, 0s)
+  server = start()
+  check_lists(staff, reader)
+  _ = staff.request("/staff/aids/big", web.Request { method: "DELETE" })
+
+  if exec.stop(server, :term, 10s) is not :exited(0) { panic("the server didn't stop cleanly") }
+}
