@@ -1,4 +1,7 @@
 // Publishes an archive's finding aids. NOTES.md lists what must always hold.
+//
+// staff.stet saves what archivists enter in state.stet. For public.stet, publication.stet drops the
+// restricted folders, folding.stet folds the rest, and pages.stet or download.stet writes them out.
 
 import cores
 import settings
