@@ -9,6 +9,8 @@ pub type Publication {
   pub readonly folder_count: Int,
 }
   claim @folder_count == expand(@runs).size
+  // No two of its runs could have been written as one.
+  claim every i in 1..@runs.size { @runs[i - 1].title != @runs[i].title }
 
 pub spec fn as_shown(folder: Folder) -> Expanded {
   Expanded { box: folder.box, number: folder.number, title: folder.title, dates: folder.dates }
