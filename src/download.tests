@@ -30,7 +30,7 @@ fn expanded(text: Str) -> List<Folder> {
   var folders = List<Folder>()
   for row in csv.rows(text, ',')[1..] {
     [title, location, dates_cell, count] = row.map(csv.unescape_formula) else panic("bad row")
-    (places, lines) = (places_in(location), dates_cell.lines())
+    (places, lines) = (places_in(location), dates_cell.split('\n').list())
     expect count == "{places.size}" and (lines.size == 1 or lines.size == places.size)
     for index, (box, number) in places {
       dates = if lines.size == 1 {
@@ -90,4 +90,9 @@ test "ordinary dates are written as they are" {
   dates = each("1901", "1901-1905", "1901–1905", "circa 1920", "undated")
   folder = Folder { box: 1, number: 1, title: "Letters", dates, restriction: none }
   expect csv.rows(csv_of([folder]), ',')[1] == ["Letters", "Box 1, folder 1", dates, "1"]
+}
+
+test "a byte-order mark at the start of a cell is kept" {
+  odd = Folder { box: 1, number: 1, title: "\u{feff}a", dates: "\u{feff}a", restriction: none }
+  expect expanded(csv_of([odd])) == [odd]
 }
