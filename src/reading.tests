@@ -1,0 +1,139 @@
+// Helpers that read a page or a download as a researcher would. They share no code with the folding
+// or the wording.
+import csv
+import html
+import ./catalog { Dates, Folder, Number, Title }
+
+// A row of a container list, with each line of its dates.
+pub data Row { title: Text, location: Text, dates: List<Text>, count: Text }
+
+const columns: List<Text> = ["Title", "Location", "Dates", "Folders"]
+
+pub fn rows_of_download(text: Str) -> List<Row> {
+  rows = csv.rows(text, ',')
+  expect rows[0] == columns
+  rows[1..].map(row => {
+    [title, location, dates, count] = row.map(csv.unescape_formula) else panic("bad row")
+    Row { title, location, dates: dates.split('\n').map(line => Text(line)), count }
+  })
+}
+
+pub fn rows_of_page(page: Str) -> List<Row> {
+  tokens = html.tokens(page)
+  expect elements(tokens, "th").map(text_of) == columns
+  [body] = elements(tokens, "tbody") else panic("a page has one table")
+  elements(body, "tr").map(row => {
+    [title, location, dates, count] = elements(row, "td") else panic("bad row")
+    lines = elements(dates, "li").map(text_of)
+    Row {
+      title: text_of(title),
+      location: text_of(location),
+      dates: if lines.is_empty() { [text_of(dates)] } else { lines },
+      count: text_of(count),
+    }
+  })
+}
+
+// The text of each element of a page that has this name.
+pub fn texts_of(page: Str, name: Str) -> List<Text> {
+  elements(html.tokens(page), name).map(text_of)
+}
+
+// The total above a page's list, as in "1,204 folders".
+pub fn total_of_page(page: Str) -> Text { texts_of(page, "p")[1].cut('.').0 }
+
+// What's inside each element that has this name. None of them may be inside another.
+fn elements(tokens: [html.Token], name: Str) -> List<List<html.Token>> {
+  var found = List<List<html.Token>>(), start = 0
+  for at, token in tokens {
+    if token is :start(tag) and tag.name == name { start = at + 1 }
+    if token is :end(ended) and ended == name { found.push(copy tokens[start..at]) }
+  }
+
+  found
+}
+
+fn text_of(tokens: [html.Token]) -> Text {
+  var all = ""
+  for token in tokens {
+    if token is :text(part) { all.add(part) }
+  }
+
+  all
+}
+
+// The folders that the rows stand for. It also checks each row's count, and that nothing could have
+// been written more briefly.
+pub fn expanded(rows: [Row]) -> List<Folder> {
+  var folders = List<Folder>()
+  for Row { title, location, dates: lines, count } in rows {
+    expect folders.last()?.title != title
+    places = places_in(location)
+    expect count == "{places.size}" and (lines.size == 1 or lines.size == places.size)
+    for index, (box, number) in places {
+      dates = if lines.size == 1 {
+        lines[0]
+      } else {
+        lines[index].strip_prefix("Box {box}, folder {number}: ") else panic("bad dates")
+      }
+
+      folders.push(Folder { box, number, title, dates, restriction: none })
+    }
+
+    added = folders.last_items(places.size)
+    expect added.all(folder => folder.dates == added[0].dates) == (lines.size == 1)
+  }
+
+  folders
+}
+
+// Reads "Box 3, folders 4–9; Box 4, folder 1" as (box, number) for each folder.
+fn places_in(location: Str) -> List<(Number, Number)> {
+  var places = List<(Number, Number)>()
+  for segment in location.split_text("; ") {
+    ["Box", box, noun, numbers] = segment.replace(",", "").words().list() else panic("bad segment")
+    (first, last) = numbers.cut_text("–")
+    expect noun == if last is none { "folder" } else { "folders" }
+    expect last is none or number_in(first) < number_in(last else first)
+    expect not (places.last() is some((last_box, last_number))
+      and last_box == number_in(box)
+      and last_number + 1 == number_in(first))
+    for number in number_in(first)..=number_in(last else first) {
+      places.push((number_in(box), number))
+    }
+  }
+
+  places
+}
+
+fn number_in(text: Str) -> Number {
+  Number.of(text.to_int() else panic("not a number")) else panic("out of range")
+}
+
+// How a folder differs from the one before. There are few titles and dates, so that runs are
+// common.
+pub data Step { move: Move, has_other_title: Bool, has_other_dates: Bool, is_restricted: Bool }
+pub type Move = next | skip | back | next_box | next_box_numbered_on
+
+pub fn drawn_list(steps: [Step], title: Title, dates: Dates) -> List<Folder> {
+  var folders = List<Folder>(), box = 1, number = 1
+  for step in steps {
+    (box, number) = match step.move {
+      :next => (box, number + 1)
+      :skip => (box, number + 2)
+      :back => (box, number / 2)
+      :next_box => (box + 1, 1)
+      :next_box_numbered_on => (box + 1, number + 1)
+    }
+
+    folders.push(Folder {
+      box,
+      number,
+      title: if step.has_other_title { title } else { "Letters" },
+      dates: if step.has_other_dates { dates } else { "1901" },
+      restriction: if step.is_restricted { "Closed" } else { none },
+    })
+  }
+
+  folders
+}
