@@ -5,9 +5,10 @@ import json
 import tasks
 import server/access_test { Customer }
 import server/request_search
-import server/scenarios { Reply, TestClient, anonymous, as_user, kill, start }
+import server/scenarios { Reply, TestClient, anonymous, as_user, kill, power_loss, start }
 import server/two_worlds
 import ./catalog { Folder, Number, Place, Title }
+import ./reading
 
 with scenarios
 
@@ -414,4 +415,201 @@ fn set_up_collection(name: Str) -> Customer {
 // a panic or gets a 500.
 test "no sequence of requests breaks a rule" (seed: request_search.Seed) {
   request_search.run(with_server, seed, set_up_collection)
+}
+
+// The rest of this file follows two finding aids through drawn edits and restarts, beside a model
+// that keeps each as a plain list. One id begins with the other, so their rows are neighbors.
+const drawn_ids: List<Text> = ["reed", "reed-2"]
+
+data Model { exists: Bool = false, is_published: Bool = false, folders: List<Folder> = [] }
+
+// Chooses one of a list's folders, whatever the list's size.
+type Pick = Int where 0 <= it < 12
+
+// A folder to add, which gets the first free number in its box.
+data Entry { is_in_box_2: Bool, is_maps: Bool, is_later: Bool, is_restricted: Bool }
+type Entries = List<Entry> where it.size <= 5
+
+type Action =
+  | append(Entries)
+  | put_ahead(Entries, Pick)
+  | put_ahead_with_repeat(Entries, Pick, Pick)
+  | change(Pick, Change)
+  | remove(Pick)
+  | publish_or_withdraw
+  | remove_or_add_aid
+  | restart(loses_power: Bool)
+
+type Change = retitle | redate | restrict_or_lift | move_to_box_3 | renumber(Pick)
+
+data Turn { is_on_second: Bool, action: Action }
+type Turns = List<Turn> where it.size <= 20
+
+fn Model.find(self, place: Place) -> Int? {
+  @folders.find_where(folder => folder.box == place.box and folder.number == place.number)
+}
+
+fn Model.place_of(self, pick: Pick) -> Place {
+  if @folders.is_empty() { return Place { box: 1, number: 1 } }
+  folder = @folders[pick % @folders.size]
+  Place { box: folder.box, number: folder.number }
+}
+
+fn Model.new_folders(self, entries: [Entry]) -> List<Folder> {
+  var all = copy self
+  for entry in entries {
+    var place = Place { box: if entry.is_in_box_2 { 2 } else { 1 }, number: 1 }
+    while all.find(place) is not none { place.number += 1 }
+    all.folders.push(Folder {
+      box: place.box,
+      number: place.number,
+      title: if entry.is_maps { "Maps" } else { "Letters" },
+      dates: if entry.is_later { "1902" } else { "1901" },
+      restriction: if entry.is_restricted { "Closed" } else { none },
+    })
+  }
+
+  copy all.folders[@folders.size..]
+}
+
+// Takes `folders` as its list, unless one is there twice. Returns whether it did.
+fn Model.accept(edit self, take folders: List<Folder>) -> Bool {
+  if Set.of(folders.map(folder => (folder.box, folder.number))).size < folders.size { return false }
+  @folders = folders
+  true
+}
+
+// Each of these makes an edit on both the server and the model, and checks the server's status.
+fn Model.add(edit self, id: Str, new: [Folder], before: Place?) {
+  batch = json.encode(Batch { folders: copy new, before })
+  status = archivist().post("/staff/aids/{id}/folders", batch).status()
+  found = if before is some(place) { @find(place) } else { @folders.size }
+  expect status == match found {
+    _ if not @exists => 404
+    none => 400
+    some(at) => if @accept(@folders[..at] + new + @folders[at..]) { 201 } else { 409 }
+  }
+}
+
+fn Model.change(edit self, id: Str, place: Place, change: Change) {
+  path = "/staff/aids/{id}/boxes/{place.box}/folders/{place.number}"
+  at = @find(place) else {
+    expect archivist().patch(path, `{"title":"Maps"}`).status() == 404
+    return
+  }
+
+  var folders = copy @folders
+  edit folder = folders[at]
+  patch = match change {
+    :retitle => {
+      folder.title = if folder.title == "Maps" { "Letters" } else { "Maps" }
+      json.object().put("title", folder.title).finish()
+    }
+    :redate => {
+      folder.dates = if folder.dates == "1901" { "1902" } else { "1901" }
+      json.object().put("dates", folder.dates).finish()
+    }
+    :restrict_or_lift => {
+      folder.restriction = if folder.restriction is none { "Closed" } else { none }
+      if folder.restriction is none { `{"restriction":null}` } else { `{"restriction":"Closed"}` }
+    }
+    :move_to_box_3 => {
+      folder.box = 3
+      `{"box":3}`
+    }
+    :renumber(number) => {
+      folder.number = number
+      json.object().put("number", number).finish()
+    }
+  }
+
+  expect archivist().patch(path, patch).status() == if @accept(folders) { 200 } else { 409 }
+}
+
+fn Model.remove(edit self, id: Str, place: Place) {
+  path = "/staff/aids/{id}/boxes/{place.box}/folders/{place.number}"
+  expect archivist().delete(path).status() == if @find(place) is none { 404 } else { 204 }
+  if @find(place) is some(at) { _ = @folders.remove(at) }
+}
+
+fn Model.act(edit self, id: Str, action: Action) {
+  match action {
+    :append(entries) => @add(id, @new_folders(entries), none)
+    :put_ahead(entries, pick) => @add(id, @new_folders(entries), @place_of(pick))
+    :put_ahead_with_repeat(entries, pick, repeated) => {
+      Place { box, number } = @place_of(repeated)
+      @add(id, @new_folders(entries) + [letters(box, number, "Wills")], @place_of(pick))
+    }
+    :change(pick, change) => @change(id, @place_of(pick), change)
+    :remove(pick) => @remove(id, @place_of(pick))
+    :publish_or_withdraw => {
+      patch = json.object().put("is_published", not @is_published).finish()
+      expect archivist().patch("/staff/aids/{id}", patch).status()
+        == if @exists { 200 } else { 404 }
+      @is_published = @exists and not @is_published
+    }
+    :remove_or_add_aid => if @exists {
+      expect archivist().delete("/staff/aids/{id}").status() == 204
+      self = Model {}
+    } else {
+      expect add_aid(id, id).status() == 201
+      self = Model { exists: true, is_published: true }
+    }
+    :restart(loses_power) => {
+      if loses_power { power_loss() } else { kill() }
+      start([])
+    }
+  }
+}
+
+// Compares all that staff and the public are shown of one finding aid with the model.
+fn Model.check(self, id: Str) {
+  listed = archivist().get("/staff/aids/{id}/folders")
+  expect listed.status() == if @exists { 200 } else { 404 }
+  if @exists { expect json.decode<Batch>(listed.body).folders == @folders }
+
+  expect reading.texts_of(anonymous().get("/").body, "li").has(id) == @is_published
+  (page, file) = (anonymous().get("/aids/{id}"), anonymous().get("/aids/{id}/containers.csv"))
+  if not @is_published {
+    expect page.status() == 404 and file.status() == 404
+    return
+  }
+
+  open = @folders.filter(folder => folder.restriction is none)
+  expect reading.expanded(reading.rows_of_page(page.body)) == open
+  expect reading.expanded(reading.rows_of_download(file.body)) == open
+  expect reading.total_of_page(page.body) == open.size.with_noun("folder", "folders")
+}
+
+// Both finding aids begin with four folders. Both are read after each turn, so every edit finds
+// their pages and downloads in the cache.
+fn play(turns: [Turn]) {
+  with_server(() => {
+    var models = [Model {}, Model {}]
+    for at, id in drawn_ids {
+      models[at].act(id, :remove_or_add_aid)
+      models[at].add(id, List.filled_by(4, i => letters(1, i + 1)), none)
+    }
+
+    for turn in turns {
+      chosen = if turn.is_on_second { 1 } else { 0 }
+      models[chosen].act(drawn_ids[chosen], turn.action)
+      for at, id in drawn_ids { models[at].check(id) }
+    }
+  })
+}
+
+test "the server agrees with plain lists, through edits and restarts" (turns: Turns) { play(turns) }
+
+test "a batch of any size can go ahead of any folder, even where removals left gaps" {
+  maps = Entry { is_in_box_2: true, is_maps: true, is_later: false, is_restricted: false }
+  (size, pick) = (each(0, 1, 3, 5), each(0..3))
+  actions: List<Action> = [
+    :put_ahead(List.filled(size, maps), pick),
+    :remove(1),
+    :put_ahead(List.filled(size, maps), pick),
+    :restart(loses_power: true),
+  ]
+
+  play(actions.map(action => Turn { is_on_second: false, action }))
 }
