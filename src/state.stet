@@ -1,12 +1,14 @@
 // The stored data. Rows are kept in memory, and each change is synced to a log on disk before its
 // response is sent.
+part proofs/state
+
 import error
 import unicode
 import server/saved_state { Tx }
 import server/store
 import ./catalog { Aid, AidId, Folder, Place, max_folders }
 import ./folding { expand }
-import ./publication { Publication, as_shown }
+import ./publication { Publication, as_shown, only_open }
 
 // A folder's key is its finding aid's id and its position, so the rows are in the list's order.
 // Positions may have gaps, and change when folders are put in ahead of them.
@@ -36,6 +38,14 @@ FolderIndexes is store.Indexes<(Text, Int), Folder> {
 }
 
 pub const database = saved_state.Database<State>.new()
+
+// A finding aid's list, which is what the claims below are about: each of its rows once, in the
+// order of their positions.
+pub spec fn State.saved_list(self, id: Str) -> [Folder] { @saved_rows(id).map(row => row.1) }
+
+spec fn State.saved_rows(self, id: Str) -> [((Text, Int), Folder)] {
+  @folders.entries().filter(row => row.0.0 == id)
+}
 
 pub fn State.add_aid(edit self, id: AidId, take aid: Aid) {
   if @aids.has(id) {
@@ -78,6 +88,15 @@ pub fn State.remove_aid(edit self, id: Str) {
 pub fn State.publication(self, id: Str) -> Publication? {
   claim (result is not none) == (@aids.row(id) is some(aid) and aid.is_published)
 
+  // Its ranges expand to the open folders of the saved list, each once, and in that list's order.
+  claim if result is some(published) {
+    expand(published.runs) == only_open(@saved_list(id)).map(folder => as_shown(folder))
+  }
+
+  claim if result is some(published) and @aids.row(id) is some(aid) {
+    published.title == aid.title and published.description == aid.description
+  }
+
   // It shows this finding aid's saved folders that have no restriction, and nothing else.
   claim if result is some(published) {
     every shown in expand(published.runs) {
@@ -105,16 +124,38 @@ spec fn State.lists(self, id: Str, folder: Folder) -> Bool {
 }
 
 fn State.folders_of(self, id: Str) -> List<Folder> {
+  claim result == @saved_list(id)
   claim every folder in result { @lists(id, folder) }
   claim every position: Int {
     if @folders.row((id, position)) is some(folder) { result.has(folder) }
   }
 
-  @folders.all().under(id).values()
+  // This is the walk's `values`, written out since a proof doesn't know the order of those.
+  var folders = List<Folder>()
+  spec var positions: [Int] = []
+  for row in @folders.all().under(id) {
+    invariant positions.size == folders.size and is_rising(positions)
+    invariant every i in 0..folders.size { @folder_at(id, positions[i]) == some(folders[i]) }
+    invariant every position: Int {
+      if _rest.rows_left().has((id, position)) {
+        every earlier in positions { earlier < position }
+      } else {
+        @folders.row((id, position)) is none or positions.has(position)
+      }
+    }
+
+    spec positions += [row.key().1]
+    folders.push(row.value())
+  }
+
+  proof only_one_layout(self, id, positions, folders)
+  folders
 }
 
 // A finding aid's whole list, including the restricted folders.
 pub fn State.all_folders(self, id: Str) -> List<Folder> {
+  claim if @aids.row(id) is none { fails } else { succeeds and result == @saved_list(id) }
+
   if not @aids.has(id) { fail error.not_found() }
   @folders_of(id)
 }

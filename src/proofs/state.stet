@@ -1,0 +1,38 @@
+// Lemmas that get from what's in each row of the table to what's in a finding aid's list.
+part of state
+
+// The row at a position, which a proof's arithmetic may take past the ends of an Int.
+spec fn State.folder_at(self, id: Str, position: Int) -> Folder? {
+  if Int.min_value() <= position <= Int.max_value() { @folders.row((id, position)) } else { none }
+}
+
+spec fn State.positions(self, id: Str) -> [Int] { @saved_rows(id).map(row => row.0.1) }
+
+spec fn is_rising(positions: [Int]) -> Bool {
+  every j in 0..positions.size {
+    every i in 0..j { positions[i] < positions[j] }
+  }
+}
+
+// Whether a finding aid's rows are just `list`, with each folder at the matching position.
+spec fn State.has_layout(self, id: Str, positions: [Int], list: [Folder]) -> Bool {
+  positions.size == list.size
+    and is_rising(positions)
+    and every i in 0..list.size { @folder_at(id, positions[i]) == some(list[i]) }
+    and every position: Int {
+      @folders.row((id, position)) is none or positions.has(position)
+    }
+}
+
+proof fn saved_layout(state: State, id: Str) {
+  claim state.has_layout(id, state.positions(id), state.saved_list(id))
+}
+
+// So to show what the saved list is, it's enough to give positions for it.
+proof fn only_one_layout(state: State, id: Str, positions: [Int], list: [Folder]) {
+  require state.has_layout(id, positions, list)
+  claim state.saved_list(id) == list
+
+  saved_layout(state, id)
+  same_members_sorted(state.positions(id), positions, (a, b) => a < b)
+}
