@@ -47,6 +47,16 @@ spec fn State.saved_rows(self, id: Str) -> [((Text, Int), Folder)] {
   @folders.entries().filter(row => row.0.0 == id)
 }
 
+// How many folders come before the one at `place`, if it's in the list.
+pub spec fn index_of(list: [Folder], place: Place) -> Int? {
+  list.find_where(folder => folder.box == place.box and folder.number == place.number)
+}
+
+// Whether every finding aid but this one has the list that it had.
+pub spec fn State.keeps_other_lists(self, was: State, id: Str) -> Bool {
+  every other: Text { other == id or @saved_list(other) == was.saved_list(other) }
+}
+
 pub fn State.add_aid(edit self, id: AidId, take aid: Aid) {
   if @aids.has(id) {
     fail error.conflict("a finding aid already has that id", code: "id_taken")
@@ -179,19 +189,55 @@ pub fn State.add_folders(edit self, id: Str, new: [Folder], before: Place?) {
 }
 
 pub fn State.folder(self, id: Str, place: Place) -> Folder {
+  claim if index_of(@saved_list(id), place) is some(at) {
+    succeeds and result == @saved_list(id)[at]
+  } else {
+    fails
+  }
+
+  proof saved_layout(self, id)
   error.found(@folders.find(it => it.place, (id, place.box, place.number))).1
 }
 
 // The folder keeps its position in the list, even if its numbers change.
 pub fn State.replace_folder(edit self, id: Str, place: Place, folder: Folder) {
-  @put_folder(id, error.found(@position_of(id, place)), folder)
+  spec was = old @saved_list(id)
+  claim if succeeds {
+    index_of(was, place) is some(at) and @saved_list(id) == was.with_item_at(at, folder)
+  }
+
+  claim if succeeds {
+    @keeps_other_lists(old self, id) and identical(@aids, old @aids)
+  }
+
+  position = error.found(@position_of(id, place))
+  @put_folder(id, position, folder)
+  proof after_replacing(old self, self, id, index_of(was, place) else 0, folder)
 }
 
 pub fn State.remove_folder(edit self, id: Str, place: Place) {
+  spec was = old @saved_list(id)
+  claim if index_of(was, place) is some(at) {
+    succeeds and @saved_list(id) == was.without(at)
+  } else {
+    fails
+  }
+
+  claim if succeeds {
+    @keeps_other_lists(old self, id) and identical(@aids, old @aids)
+  }
+
   @folders.remove((id, error.found(@position_of(id, place))))
+  proof after_removing(old self, self, id, index_of(was, place) else 0)
 }
 
 fn State.position_of(self, id: Str, place: Place) -> Int? {
+  claim match index_of(@saved_list(id), place) {
+    some(at) => result is some(position) and position == @positions(id)[at]
+    none => result is none
+  }
+
+  proof saved_layout(self, id)
   ((_, position), _) = try @folders.find(it => it.place, (id, place.box, place.number))
   position
 }

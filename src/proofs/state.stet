@@ -36,3 +36,53 @@ proof fn only_one_layout(state: State, id: Str, positions: [Int], list: [Folder]
   saved_layout(state, id)
   same_members_sorted(state.positions(id), positions, (a, b) => a < b)
 }
+
+spec fn State.keeps_other_rows(self, was: State, id: Str) -> Bool {
+  every other: Text {
+    every position: Int {
+      other == id or @folders.row((other, position)) == was.folders.row((other, position))
+    }
+  }
+}
+
+proof fn other_lists_are_kept(was: State, now: State, id: Str) {
+  require now.keeps_other_rows(was, id)
+  claim now.keeps_other_lists(was, id)
+
+  prove every other: Text {
+    if other != id { now.saved_list(other) == was.saved_list(other) }
+  } by {
+    saved_layout(was, other)
+    only_one_layout(now, other, was.positions(other), was.saved_list(other))
+  }
+}
+
+proof fn after_replacing(was: State, now: State, id: Str, at: Int, folder: Folder) {
+  require 0 <= at < was.saved_list(id).size and now.keeps_other_rows(was, id)
+  require every position: Int {
+    now.folder_at(id, position)
+      == if position == was.positions(id)[at] { some(folder) } else { was.folder_at(id, position) }
+  }
+
+  claim now.saved_list(id) == was.saved_list(id).with_item_at(at, folder)
+  claim now.keeps_other_lists(was, id)
+
+  saved_layout(was, id)
+  only_one_layout(now, id, was.positions(id), was.saved_list(id).with_item_at(at, folder))
+  other_lists_are_kept(was, now, id)
+}
+
+proof fn after_removing(was: State, now: State, id: Str, at: Int) {
+  require 0 <= at < was.saved_list(id).size and now.keeps_other_rows(was, id)
+  require every position: Int {
+    now.folder_at(id, position)
+      == if position == was.positions(id)[at] { none } else { was.folder_at(id, position) }
+  }
+
+  claim now.saved_list(id) == was.saved_list(id).without(at)
+  claim now.keeps_other_lists(was, id)
+
+  saved_layout(was, id)
+  only_one_layout(now, id, was.positions(id).without(at), was.saved_list(id).without(at))
+  other_lists_are_kept(was, now, id)
+}
