@@ -172,6 +172,17 @@ pub fn State.all_folders(self, id: Str) -> List<Folder> {
 
 // Puts `new` in the list ahead of the folder at `before`, or else at its end.
 pub fn State.add_folders(edit self, id: Str, new: [Folder], before: Place?) {
+  // The new folders go in together, and all that were there are kept, in their order.
+  spec was = old @saved_list(id)
+  spec index = if before is some(place) { index_of(was, place) } else { some(was.size) }
+  claim if succeeds {
+    index is some(at) and @saved_list(id) == was[..at] + new + was[at..]
+  }
+
+  claim if succeeds {
+    @keeps_other_lists(old self, id) and identical(@aids, old @aids)
+  }
+
   if not @aids.has(id) { fail error.not_found() }
   if @folders.count_under(id) + new.size > max_folders {
     fail error.conflict("a finding aid can have at most {max_folders} folders", code: "list_full")
@@ -182,10 +193,62 @@ pub fn State.add_folders(edit self, id: Str, new: [Folder], before: Place?) {
     none => @end_position(id)
   }
 
+  proof saved_layout(self, id)
+  @make_room(id, start, new.size)
+  spec with_room = self
+  for offset, folder in new {
+    invariant @keeps_other_rows(with_room, id) and identical(@aids, with_room.aids)
+    invariant every position: Int {
+      @folder_at(id, position)
+        == if start <= position < start + offset {
+          some(new[position - start])
+        } else {
+          with_room.folder_at(id, position)
+        }
+    }
+
+    @put_folder(id, start + offset, folder)
+  }
+
+  proof after_adding(old self, self, id, index else 0, start, new)
+}
+
+// Frees `size` positions from `start` on, by moving the folders that are there or later along.
+fn State.make_room(edit self, id: Str, start: Int, size: Size) {
+  spec was = old self
+  claim @keeps_other_rows(was, id) and identical(@aids, was.aids)
+  claim @has_room(was, id, start, size)
+
   later = @folders.all().under(id).from((id, start)).to_list()
-  for (key, _) in later { @folders.remove(key) }
-  for ((_, position), folder) in later { @folders.insert((id, position + new.size), folder) }
-  for offset, folder in new { @put_folder(id, start + offset, folder) }
+  spec from = later.map(row => row.0.1)
+  prove every position: Int {
+    from.has(position) == (position >= start and was.folder_at(id, position) is not none)
+  }
+
+  for done, (key, _) in later {
+    invariant @keeps_other_rows(was, id) and identical(@aids, was.aids)
+    invariant every at: Int {
+      @folder_at(id, at) == if from[..done].has(at) { none } else { was.folder_at(id, at) }
+    }
+
+    @folders.remove(key)
+  }
+
+  spec cleared = self
+  for done, ((_, position), folder) in later {
+    invariant @keeps_other_rows(was, id) and identical(@aids, was.aids)
+    invariant every i in 0..done { from[i] + size <= Int.max_value() }
+    invariant every at: Int {
+      @folder_at(id, at)
+        == if from[..done].has(at - size) {
+          was.folder_at(id, at - size)
+        } else {
+          cleared.folder_at(id, at)
+        }
+    }
+
+    @folders.insert((id, position + size), folder)
+  }
 }
 
 pub fn State.folder(self, id: Str, place: Place) -> Folder {
@@ -243,6 +306,8 @@ fn State.position_of(self, id: Str, place: Place) -> Int? {
 }
 
 fn State.end_position(self, id: Str) -> Int {
+  claim every position: Int { position < result or @folders.row((id, position)) is none }
+
   [(_, last)] = @folders.all().under(id).reversed().limit(1).keys() else return 0
   last + 1
 }

@@ -86,3 +86,59 @@ proof fn after_removing(was: State, now: State, id: Str, at: Int) {
   only_one_layout(now, id, was.positions(id).without(at), was.saved_list(id).without(at))
   other_lists_are_kept(was, now, id)
 }
+
+// Whether the folders from `start` on have each moved along by `size`, and no others have moved.
+spec fn State.has_room(self, was: State, id: Str, start: Int, size: Int) -> Bool {
+  every position: Int {
+    @folder_at(id, position)
+      == if position < start {
+        was.folder_at(id, position)
+      } else if position < start + size {
+        none
+      } else {
+        was.folder_at(id, position - size)
+      }
+  }
+    and every position: Int {
+      position < start or was.folder_at(id, position) is none or position + size <= Int.max_value()
+    }
+}
+
+// The folders from index `at` on have moved along, and `new` is in the room that they left.
+proof fn after_adding(was: State, now: State, id: Str, at: Int, start: Int, new: [Folder]) {
+  spec positions = was.positions(id)
+  spec list = was.saved_list(id)
+
+  require 0 <= at <= list.size and now.keeps_other_rows(was, id)
+  require every i in 0..list.size { (positions[i] < start) == (i < at) }
+  require every position: Int {
+    now.folder_at(id, position)
+      == if position < start {
+        was.folder_at(id, position)
+      } else if position < start + new.size {
+        some(new[position - start])
+      } else {
+        was.folder_at(id, position - new.size)
+      }
+  }
+
+  require Int.min_value() <= start and (new.size == 0 or start + new.size - 1 <= Int.max_value())
+  require every i in at..list.size { positions[i] + new.size <= Int.max_value() }
+
+  claim now.saved_list(id) == list[..at] + new + list[at..]
+  claim now.keeps_other_lists(was, id)
+
+  saved_layout(was, id)
+  spec moved = positions[..at]
+    + range_list(start, start + new.size)
+    + positions[at..].map(position => position + new.size)
+  spec longer = list[..at] + new + list[at..]
+  prove is_rising(moved)
+  prove every i in 0..longer.size { now.folder_at(id, moved[i]) == some(longer[i]) }
+  prove every position: Int {
+    now.folders.row((id, position)) is none or moved.has(position)
+  }
+
+  only_one_layout(now, id, moved, longer)
+  other_lists_are_kept(was, now, id)
+}
