@@ -9,3 +9,5 @@ limits src/main.stet
   // Restricted folders and drafts are read only for staff.
   only src/staff may use src/state.State.all_folders, src/state.State.folder
   only src/staff may use src/state.State.all_aids, src/state.State.aid
+  // The rules in src/state.stet are proved for every change.
+  nobody may use saved_state.Tx.skip_proof

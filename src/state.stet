@@ -57,7 +57,17 @@ pub spec fn State.keeps_other_lists(self, was: State, id: Str) -> Bool {
   every other: Text { other == id or @saved_list(other) == was.saved_list(other) }
 }
 
+// Whether this id's finding aid is now `aid`, and every other is as it was.
+pub spec fn State.has_only_set(self, was: State, id: Str, aid: Aid?) -> Bool {
+  @aids.row(id) == aid and @aids.differs_only_at(was.aids, id)
+}
+
 pub fn State.add_aid(edit self, id: AidId, take aid: Aid) {
+  claim succeeds == (old @aids.row(id) is none)
+  claim if succeeds {
+    @has_only_set(old self, id, old aid) and identical(@folders, old @folders)
+  }
+
   if @aids.has(id) {
     fail error.conflict("a finding aid already has that id", code: "id_taken")
   }
@@ -69,11 +79,19 @@ const aids_per_page = 200
 
 // One page of the published finding aids' ids and titles, in order of title.
 pub fn State.published_aids(self, cursor: Str) -> store.Page<(Text, Text)> {
-  @aids.all_by(it => it.published_title).page<(Text, Text)>(
-    cursor,
-    aids_per_page,
-    (id, aid) => (id, aid.title),
-  )
+  claim if succeeds {
+    every (id, title) in result.items {
+      @aids.row(id) is some(aid) and aid.is_published and aid.title == title
+    }
+  }
+
+  // The index has no drafts. Testing each row as well is what proves that none is named.
+  @aids
+    .all_by(it => it.published_title).page<(Text, Text)>(
+      cursor,
+      aids_per_page,
+      (id, aid) => if aid.is_published { (id, aid.title) } else { none },
+    )
 }
 
 // One page of all the finding aids, including drafts, in order of id.
@@ -84,14 +102,27 @@ pub fn State.all_aids(self, cursor: Str) -> store.Page<(Text, Aid)> {
 pub fn State.aid(self, id: Str) -> Aid { error.found(@aids.get(id)) }
 
 pub fn State.replace_aid(edit self, id: Str, take aid: Aid) {
+  claim succeeds == (old @aids.row(id) is not none)
+  claim if succeeds {
+    @has_only_set(old self, id, old aid) and identical(@folders, old @folders)
+  }
+
   if not @aids.has(id) { fail error.not_found() }
   @aids.put(id, aid)
 }
 
 pub fn State.remove_aid(edit self, id: Str) {
+  claim succeeds == (old @aids.row(id) is not none)
+  claim if succeeds { @has_only_set(old self, id, none) }
+  claim if succeeds {
+    @saved_list(id).is_empty() and @keeps_other_lists(old self, id)
+  }
+
   if not @aids.has(id) { fail error.not_found() }
   @aids.remove(id)
   _ = @folders.remove_range(:under(id))
+  proof other_lists_are_kept(old self, self, id)
+  proof only_one_layout(self, id, [], [])
 }
 
 // Returns none for a draft, as if there were no such finding aid.
@@ -273,6 +304,7 @@ pub fn State.replace_folder(edit self, id: Str, place: Place, folder: Folder) {
     @keeps_other_lists(old self, id) and identical(@aids, old @aids)
   }
 
+  if not @aids.has(id) { fail error.not_found() }
   position = error.found(@position_of(id, place))
   @put_folder(id, position, folder)
   proof after_replacing(old self, self, id, index_of(was, place) else 0, folder)
@@ -342,6 +374,7 @@ pub State is saved_state.Stored {
         before.aids,
         (id, _, new) => new is not none or folders.count_under(id) == 0,
       )
-    tx.guard_rule("every folder belongs to a finding aid", has_aid)
+    kept_has_aid = tx.keeps_rule("every folder belongs to a finding aid", has_aid)
+    proved require kept_has_aid
   }
 }
