@@ -18,7 +18,16 @@ import ./state { database }
 
 const staff_role = 1
 
+spec fn is_public(route: Str) -> Bool {
+  route is "GET /" | "GET /aids/:id" | "GET /aids/:id/containers.csv" | "GET /healthz"
+}
+
 fn add_routes(edit router: http.Router<Text>) {
+  // Every route needs an archivist's token, but for the public ones, which save nothing.
+  claim before http.Router.adds(_, route, _) {
+    route.entry is :staff or (is_public(route.text) and not route.writes)
+  }
+
   public.add_routes(edit router)
   staff.add_routes(edit router)
   router.health("/healthz", () => true)

@@ -393,6 +393,22 @@ test "a researcher can't tell that a restricted folder was added" {
   })
 }
 
+test "a researcher who saw a folder can't tell whether it was then restricted or removed" {
+  two_worlds.run(with_server, worlds => {
+    _ = add_aid("reed")
+    _ = add_folders([letters(1, 1), letters(1, 2, "Diary"), letters(1, 3)])
+    expect shows_in_both("Diary")
+    _ = worlds.secretly_either(
+      owner: archivist(),
+      outsiders: [anonymous()],
+      () => change_folder(1, 2, `{"restriction":"Closed"}`),
+      () => archivist().delete("/staff/aids/reed/boxes/1/folders/2"),
+    )
+
+    worlds.also_get(["/aids/reed", "/aids/reed/containers.csv"])
+  })
+}
+
 test "a researcher can't tell that there's a draft" {
   two_worlds.run(with_server, worlds => {
     _ = worlds.secretly(owner: archivist(), outsiders: [anonymous()], () => {

@@ -9,9 +9,9 @@ import server/sheets
 import server/verbs { Verbs }
 import ./download
 import ./pages
-import ./publication { Publication }
+import ./publication { Publication, only_open }
 import ./render_cache { Rendered }
-import ./state { database }
+import ./state { State, database }
 
 pub fn add_routes(edit router: http.Router<Text>) {
   router.read("GET /", show_index)
@@ -26,7 +26,7 @@ fn show_index(_: Anyone, request: Request, cursor: Cursor) -> Response {
   page.html(200, pages.index(aids.items, aids.next))
 }
 
-type Form = web_page | spreadsheet
+pub type Form = web_page | spreadsheet
 
 fn show_page(_: Anyone, request: Request, id: Str) -> Response { serve(request, id, :web_page) }
 
@@ -40,12 +40,28 @@ fn serve(request: Request, id: Str, form: Form) -> Response {
   (key, version) = ("{form.name}/{id}", copy current.version)
   if Rendered.get(key, version) is some(kept) { return kept.response_for(request) }
 
-  (response, size) = saved_state.read(request, current, state => {
-    state.publication(id).map(published => render(id, published, form))
-  }) else return page.html(404, pages.not_found())
+  (response, size) = saved_state.read(request, current, state => response_from(state, id, form))
+    else return page.html(404, pages.not_found())
 
   Rendered.put(key, version, response, size)
   response.response_for(request)
+}
+
+// It mustn't fail, since the proof below wouldn't see what a refusal gave away.
+fn response_from(state: State, id: Str, form: Form) -> (Frozen<Precompressed>, Size)?
+    fails nothing {
+  // A draft gets no response of its own, just as if there were no such finding aid.
+  claim (result is none) == (state.published_aid(id) is none)
+
+  state.publication(id).map(published => render(id, published, form))
+}
+
+// A page or a download, with all its headers, depends only on that finding aid and its open
+// folders. So it says nothing of restricted folders, or of any other finding aid.
+pub proof fn hidden_data_changes_no_response(one: State, other: State, id: Str, form: Form) {
+  require one.published_aid(id) == other.published_aid(id)
+  require only_open(one.saved_list(id)) == only_open(other.saved_list(id))
+  claim identical(response_from(one, id, form), response_from(other, id, form))
 }
 
 // Also returns the size of the plain body.

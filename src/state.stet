@@ -125,6 +125,10 @@ pub fn State.remove_aid(edit self, id: Str) {
   proof only_one_layout(self, id, [], [])
 }
 
+pub spec fn State.published_aid(self, id: Str) -> Aid? {
+  if @aids.row(id) is some(aid) and aid.is_published { aid } else { none }
+}
+
 // Returns none for a draft, as if there were no such finding aid.
 pub fn State.publication(self, id: Str) -> Publication? {
   claim (result is not none) == (@aids.row(id) is some(aid) and aid.is_published)
