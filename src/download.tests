@@ -28,6 +28,12 @@ test "text that a spreadsheet would run or change is read back exactly" {
   }
 }
 
+test "a title that a spreadsheet would take for a number is marked as text" {
+  title = each("007", "1e5")
+  folder = Folder { box: 1, number: 1, title, dates: "1901", restriction: none }
+  expect csv.rows(csv_of([folder]), ',')[1][0] == "'{title}"
+}
+
 test "ordinary dates are written as they are" {
   dates = each("1901", "1901-1905", "1901–1905", "circa 1920", "undated")
   folder = Folder { box: 1, number: 1, title: "Letters", dates, restriction: none }

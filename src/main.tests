@@ -57,6 +57,29 @@ test "a bad id or title is refused by name" {
   })
 }
 
+test "staff read back a finding aid as they entered and changed it, up to its limits" {
+  with_server(() => {
+    (id, title, description) = ("a".repeat(64), "t".repeat(500), "d\n".repeat(25_000))
+    entered = json.object().put("id", id).put("title", title).put("description", description)
+    expect archivist().post("/staff/aids", entered.finish()).status() == 201
+
+    path = "/staff/aids/{id}"
+    for field, longest in Map.of_pairs([("title", title), ("description", description)]) {
+      too_long = json.object().put(field, longest + "x").finish()
+      expect archivist().patch(path, too_long).text_at("field") == field
+    }
+
+    expect archivist().patch(path, `{"id":"reed"}`).status() == 400
+    for is_published in ["false", "true"] {
+      shown = archivist().get(path)
+      expect shown.text_at("id") == id and shown.text_at("title") == title
+      expect shown.text_at("description") == description
+      expect shown.json_at("is_published") == is_published
+      expect archivist().patch(path, `{"is_published":true}`).status() == 200
+    }
+  })
+}
+
 fn letters(box: Number, number: Number, title: Title = "Letters") -> Folder {
   Folder { box, number, title, dates: "1901", restriction: none }
 }
@@ -103,6 +126,15 @@ test "a refused batch saves none of its folders" {
     expect add_folders([letters(1, 2)], Place { box: 7, number: 7 }).text_at("field") == "before"
     expect archivist().post("/staff/aids/hale/folders", `{"folders":[]}`).status() == 404
     expect saved_folders() == [letters(1, 1)]
+  })
+}
+
+test "a request may have up to 2 MB" {
+  with_folders([], () => {
+    for (padding, status) in [(2_100_000, 413), (1_990_000, 201)] {
+      body = json.encode(Batch { folders: [letters(1, 1)] }) + " ".repeat(padding)
+      expect archivist().post("/staff/aids/reed/folders", body).status() == status
+    }
   })
 }
 
@@ -225,6 +257,48 @@ test "a restriction shows at once, and lasts until it's lifted" {
   })
 }
 
+// A folder's fields as JSON, each with values that are just inside its limits and just outside.
+fn field_limits() -> List<(Text, List<Text>, List<Text>)> {
+  numbers: (List<Text>, List<Text>) = (["0", "999999"], ["-1", "1000000", "1.5", `"3a"`, "null"])
+  not_lines: List<Text> = ["", " a", "a ", "a\nb"].map(text => json.quote(text))
+  (long_dates, long_line) = ("x".repeat(100), "x".repeat(500))
+  [
+    ("box", numbers.0, numbers.1),
+    ("number", numbers.0, numbers.1),
+    ("title", [json.quote(long_line)], not_lines + [json.quote(long_line + "x")]),
+    ("dates", [json.quote(long_dates)], not_lines + [json.quote(long_dates + "x")]),
+    ("restriction", [json.quote(long_line)], not_lines + [json.quote(long_line + "x")]),
+  ]
+}
+
+test "a folder has the same limits whether it's added or changed" {
+  with_folders([], () => {
+    (field, allowed, refused) = each(field_limits())
+    usual = json.encode(letters(1, 1))
+    for value in allowed + refused {
+      old_member = "\"{field}\":{json.parse(usual).at(field).json()}"
+      folder = usual.replace(old_member, "\"{field}\":{value}")
+      added = archivist().post("/staff/aids/reed/folders", "\{\"folders\":[{folder}]}")
+      expect added.status() == if allowed.has(value) { 201 } else { 400 }
+      expect_only_then_remove(if allowed.has(value) { folder } else { none })
+
+      expect add_folders([letters(1, 1)]).status() == 201
+      changed = change_folder(1, 1, "\{\"{field}\":{value}}")
+      expect changed.status() == if allowed.has(value) { 200 } else { 400 }
+      expect_only_then_remove(if allowed.has(value) { folder } else { usual })
+    }
+  })
+}
+
+// Expects the list to have just this folder, which is in JSON, and empties it.
+fn expect_only_then_remove(wanted: Str?) {
+  saved = saved_folders()
+  expect saved.size <= 1 and saved.first().map(folder => json.encode(folder)) == wanted
+  for Folder { box, number, .. } in saved {
+    expect archivist().delete("/staff/aids/reed/boxes/{box}/folders/{number}").status() == 204
+  }
+}
+
 test "an edit doesn't undo a restriction that's made at the same time" {
   with_folders([letters(1, 1)], () => {
     patches = [`{"restriction":"Closed"}`, `{"title":"Diary"}`]
@@ -290,6 +364,14 @@ test "the front page lists published finding aids by title, and staff see drafts
       """)
 
     expect archivist().get("/staff/aids").text_at("aids.2.title") == "Secret papers"
+  })
+}
+
+test "an accented title is listed among the others with its letter" {
+  with_server(() => {
+    for id, title in ["Zorn papers", "Éliot papers", "Abbot papers"] { _ = add_aid("{id}", title) }
+    expect reading.texts_of(anonymous().get("/").body, "li")
+      == ["Abbot papers", "Éliot papers", "Zorn papers"]
   })
 }
 

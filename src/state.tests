@@ -19,6 +19,12 @@ test "only staff change a finding aid" {
   expect is_allowed("ann", state => state.add_aid("hale", papers))
   expect not is_allowed("", state => state.add_aid("hale", papers))
   expect not is_allowed("", state => state.add_folders("reed", [letters], none))
+
+  place = Place { box: 9, number: 1 }
+  expect not is_allowed("", state => state.replace_folder("reed", place, letters))
+  expect not is_allowed("", state => state.remove_folder("reed", place))
+  expect not is_allowed("", state => state.replace_aid("reed", Aid { ..papers, title: "Maps" }))
+  expect not is_allowed("", state => state.remove_aid("reed"))
 }
 
 test "every folder belongs to a finding aid" {

@@ -49,6 +49,14 @@ fn add(staff: web.Client, batch: Batch) {
   _ = staff.post("/staff/aids/big/folders", :json(json.encode(batch)))
 }
 
+fn expect_no_room(staff: web.Client, batch: Batch) {
+  request = web.Request { method: "POST", body: :json(json.encode(batch)) }
+  refusal = staff.send("/staff/aids/big/folders", request)
+  if not (refusal is :response(reply) and reply.status == 409) {
+    panic("a list took more folders than it has room for")
+  }
+}
+
 fn fill(staff: web.Client) {
   _ = staff.post("/staff/aids", :json(`{"id":"big","title":"Big","is_published":true}`))
   for from in 1..folder_count by batch_size {
@@ -56,15 +64,14 @@ fn fill(staff: web.Client) {
     add(staff, Batch { folders: List.filled_by(size, i => folder_at(from + i)) })
   }
 
-  // This moves every other folder.
+  // There's room for one more folder, and not for two. Adding it moves all the others.
+  expect_no_room(staff, Batch { folders: [folder_at(0), folder_at(folder_count)] })
   add(staff, Batch { folders: [folder_at(0)], before: Place { box: 1, number: 2 } })
+  expect_no_room(staff, Batch { folders: [folder_at(folder_count)] })
 
-  extra = json.encode(Batch { folders: [folder_at(folder_count)] })
-  refusal =
-    staff.send("/staff/aids/big/folders", web.Request { method: "POST", body: :json(extra) })
-  if not (refusal is :response(reply) and reply.status == 409) {
-    panic("a full list took another folder")
-  }
+  // A full list leaves room in another finding aid.
+  _ = staff.post("/staff/aids", :json(`{"id":"small","title":"Small"}`))
+  _ = staff.post("/staff/aids/small/folders", :json(json.encode(Batch { folders: [folder_at(0)] })))
 }
 
 fn fetch(client: web.Client, path: Url) -> Text {
