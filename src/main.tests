@@ -447,6 +447,76 @@ test "whatever fails, the public sees a restriction if it was saved" {
   })
 }
 
+// All that the public can learn of "reed": its folders, or none if it isn't published.
+fn shown_folders() -> List<Folder>? {
+  (page, file) = (anonymous().get("/aids/reed"), anonymous().get("/aids/reed/containers.csv"))
+  expect page.status() == file.status()
+  expect anonymous().get("/").contains("/aids/reed") == (page.status() == 200)
+  if page.status() == 404 { return none }
+  rows = reading.rows_of_page(page.body)
+  expect reading.rows_of_download(file.body) == rows
+  reading.expanded(rows)
+}
+
+test "whatever fails, a removal or a withdrawal is saved whole or not at all" {
+  folders: List<Folder> = [letters(1, 1), letters(1, 2), letters(1, 3)]
+  edits: List<(Text, Text, Text, List<Folder>?)> = [
+    ("DELETE", "/staff/aids/reed/boxes/1/folders/2", "", some([letters(1, 1), letters(1, 3)])),
+    ("PATCH", "/staff/aids/reed", `{"is_published":false}`, none),
+    ("DELETE", "/staff/aids/reed", "", none),
+  ]
+
+  (method, path, body, once_saved) = each(edits)
+  with_folders(folders, () => {
+    expect shown_folders() == folders
+    reply = simulate(() => archivist().call(method, path, body))
+    was_confirmed = reply.end is :status(200) | :status(204)
+    shown = shown_folders()
+    expect shown == once_saved or (shown == folders and not was_confirmed)
+
+    power_loss()
+    start([])
+    expect shown_folders() == shown
+  })
+}
+
+test "batches that go ahead of the same folder at once are all kept, and readers see each whole" {
+  with_folders([letters(1, 1), letters(1, 2)], () => {
+    (maps, wills) = (
+      List.filled_by(3, i => letters(2, i, "Maps")),
+      List.filled_by(3, i => letters(3, i, "Wills")),
+    )
+    between: List<List<Folder>> = [[], maps, wills, maps + wills, wills + maps]
+    lists = between.map(added => [letters(1, 1)] + added + [letters(1, 2)])
+    _ = simulate(only: [], () => tasks.map_index(3, i => {
+      if i == 2 {
+        expect lists.has(reading.expanded(reading.rows_of_page(anonymous().get("/aids/reed").body)))
+      } else {
+        batch = if i == 0 { maps } else { wills }
+        expect add_folders(batch, Place { box: 1, number: 2 }, archivist(["ann", "bo"][i])).status()
+          == 201
+      }
+    }))
+
+    expect lists[3..].has(saved_folders()) and shown_folders() == saved_folders()
+  })
+}
+
+test "folders that are added while their finding aid is removed don't come back with its id" {
+  with_folders([letters(1, 1)], () => {
+    statuses = simulate(only: [], () => tasks.map_index(2, i => {
+      if i == 0 {
+        archivist("bo").delete("/staff/aids/reed").status()
+      } else {
+        add_folders([letters(1, 2)]).status()
+      }
+    }))
+
+    expect statuses == [204, 201] or statuses == [204, 404]
+    expect add_aid("reed").status() == 201 and saved_folders().is_empty()
+  })
+}
+
 test "every route but the public ones refuses a stranger" {
   with_folders([restricted(1, 1)], () => {
     public_paths = ["/", "/aids/:id", "/aids/:id/containers.csv", "/healthz"]
