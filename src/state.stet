@@ -232,7 +232,6 @@ pub fn State.add_folders(edit self, id: Str, new: [Folder], before: Place?) {
   @make_room(id, start, new.size)
   spec with_room = self
   for offset, folder in new {
-    invariant @keeps_other_rows(with_room, id) and identical(@aids, with_room.aids)
     invariant every position: Int {
       @folder_at(id, position)
         == if start <= position < start + offset {

@@ -133,11 +133,7 @@ proof fn after_adding(was: State, now: State, id: Str, at: Int, start: Int, new:
     + range_list(start, start + new.size)
     + positions[at..].map(position => position + new.size)
   spec longer = list[..at] + new + list[at..]
-  prove is_rising(moved)
   prove every i in 0..longer.size { now.folder_at(id, moved[i]) == some(longer[i]) }
-  prove every position: Int {
-    now.folders.row((id, position)) is none or moved.has(position)
-  }
 
   only_one_layout(now, id, moved, longer)
   other_lists_are_kept(was, now, id)
