@@ -14,6 +14,7 @@
 4. Every public count matches what is shown.
 5. Only staff can change a finding aid, or see one that isn't published.
 6. What staff were told is saved is never lost, and a request is saved whole or not at all.
+7. Adding, changing or removing folders keeps all the others, in their order, and leaves other finding aids alone.
 
 ## Other rules
 - A finding aid is a draft until staff publish it, and a draft gets the same 404 as one that doesn't exist. Once it's published, each edit is public at once.

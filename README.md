@@ -46,11 +46,28 @@ A refusal has an `error` code and a `message`. A write that repeats an `Idempote
 
 ## What's proved
 
-These are about the folded list from which a page or a download is written.
-- Expanding its ranges gives back exactly the open folders, with their titles and dates, in the order in which they were read. So no range joins different titles, skips a number or crosses into another box.
+The proofs take the store's word for what its tables do, and say nothing of a call that panics.
+
+**Keeping a list**
+- Added folders go in together, in the order given, ahead of the chosen folder or at the end. Every folder that was there is kept, in its order.
+- Changing or removing a folder touches that one alone.
+- Adding, changing or removing a finding aid or its folders leaves every other finding aid as it was. A finding aid's folders are removed with it, and no route can leave a folder without one.
+
+These are about the functions in src/state.stet that the routes call. That a route passes on what was sent, and that a valid new or changed folder isn't refused, are only tested.
+
+**Folding it**
+- A published finding aid's ranges expand to exactly the open folders of its saved list, with their titles and dates, each once and in the saved order. So no range joins different titles, skips a number or crosses into another box.
 - Nothing is left unfolded: neighboring rows have different titles, and neighboring ranges can't be joined.
-- It has every saved folder of that finding aid that has no restriction, and no other folder. Two lists that differ only in restricted folders fold to the same thing. A draft has no folded list.
 - The total, and each row's count, equal the number of folders that the ranges expand to.
+
+These stop at the folded list. Writing it as HTML and CSV is only tested.
+
+**Hiding the rest**
+- A newly rendered page or download, with its ETag, depends only on that finding aid and its open folders. So it gives away nothing of restricted folders or other finding aids.
+- A draft has no page or download, and isn't in the list from which the front page is written.
+- Every route but the four that are for anyone requires a signed-in archivist, and those four save nothing.
+
+These don't cover the cache, the 404 page, the front page's link to more, or checking a token, which are only tested. Nothing checks whether a reply's timing gives something away.
 
 ## What's checked at each change
 
@@ -58,9 +75,11 @@ Only a signed-in archivist changes data, no box and folder number is listed twic
 
 ## What's only tested
 
-- Writing the folded list as HTML and CSV. Generated lists are read back from the CSV by separate code.
-- Saving and reading folders in the order that staff gave.
+- Writing the folded list as HTML and CSV. Generated lists are read back from both by separate code.
+- The routes as a whole. Two finding aids are taken through drawn sequences of edits, kills and power losses. After each step, their staff lists, pages and downloads, and the front page, are compared with plain lists.
 - That a restriction or a withdrawal shows at once, although responses are cached and compressed.
-- That staff routes need a token, and that the front page leaves out drafts.
+- That a researcher gets the same replies with or without a restricted folder or a draft, and that a wrong token is refused.
+- That the front page has every published finding aid, in order of title.
 - That a change is saved whole or not at all, through crashes, disk faults and simultaneous edits.
+- That what's just inside each limit is accepted, and what's just outside is refused.
 - A list of the largest size, on the built server.
