@@ -1,4 +1,4 @@
-// Takes the largest container list through the built server, and across a kill.
+// Takes the largest container list through the built server, a kill and a crowd of readers.
 //
 // It's run in an empty folder, with the program's path in PROGRAM, a free port in PORT, and that
 // port's address in URL.
@@ -6,11 +6,13 @@ import csv
 import exec
 import json { Json }
 import settings
+import tasks
 import web
 
 const token: Literal = "a-token-for-this-test-only"
 const folder_count = 20_000
 const batch_size = 500
+const reader_count = 200
 
 data Folder { box: Int, number: Int, title: Text, dates: Text, restriction: Text? }
 Folder is Json { writes_null = true }
@@ -37,7 +39,10 @@ fn start() -> exec.Child {
     output: :pipe,
     error: :inherit,
     overrides: exec.any_environment(),
-    settings: [exec.EnvVar { name: "STAFF_TOKENS", value: "ann:{token}" }],
+    settings: [
+      exec.EnvVar { name: "STAFF_TOKENS", value: "ann:{token}" },
+      exec.EnvVar { name: "STET_MEMORY", value: "1G" },
+    ],
   }
 
   :started(server) = exec.start(program, options) else panic("the server didn't start")
@@ -98,6 +103,21 @@ fn check_lists(staff: web.Client, reader: web.Client) {
   if rows[1..] != wanted { panic("the download is wrong") }
 }
 
+// The edit is to the restricted folder, so the copy that each reader has is still right.
+fn check_reloads_after_edit(staff: web.Client, reader: web.Client) {
+  seen = reader.request("/aids/big", web.Request { method: "HEAD" })
+  etag = seen.header("etag") else panic("the page has no etag")
+
+  Folder { box, number, .. } = folder_at(folder_count - 1)
+  patch = web.Request { method: "PATCH", body: :json(`{"restriction":"Closed"}`) }
+  _ = staff.request("/staff/aids/big/boxes/{box}/folders/{number}", patch)
+
+  reload = web.Request { headers: [("if-none-match", etag)] }
+  replies = tasks.map_index(reader_count, _ => reader.send("/aids/big", reload))
+  served = replies.count(reply => reply is :response(response) and response.status == 304)
+  if served != reader_count { panic("only {served} of {reader_count} readers were served") }
+}
+
 fn main() {
   url = settings.url("URL") else panic("URL isn't set")
   reader = web.Client { site: web.site(url) }
@@ -108,6 +128,7 @@ fn main() {
   _ = exec.stop(server, :kill, 0s)
   server = start()
   check_lists(staff, reader)
+  check_reloads_after_edit(staff, reader)
   _ = staff.request("/staff/aids/big", web.Request { method: "DELETE" })
 
   if exec.stop(server, :term, 10s) is not :exited(0) { panic("the server didn't stop cleanly") }
