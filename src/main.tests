@@ -9,6 +9,7 @@ import server/scenarios { Reply, TestClient, anonymous, as_user, kill, power_los
 import server/two_worlds
 import ./catalog { Folder, Number, Place, Title }
 import ./reading
+import ./render_cache { Rendered }
 
 with scenarios
 
@@ -444,6 +445,36 @@ test "whatever fails, the public sees a restriction if it was saved" {
     is_saved = saved_folders()[1].restriction is not none
     expect is_saved or reply.end is not :status(200)
     expect shows_in_both("Diary") == not is_saved
+  })
+}
+
+// How many pages and downloads the server has rendered.
+fn render_count() -> Int { Rendered.put.calls.size }
+
+test "however many readers arrive at once after an edit, each form is rendered once" {
+  with_folders([letters(1, 1), letters(1, 2, "Diary")], () => {
+    expect shows_in_both("Diary")
+    expect change_folder(1, 2, `{"restriction":"Closed"}`).status() == 200
+    before = render_count()
+    _ = simulate(only: [], () => tasks.map_index(4, _ => { expect not shows_in_both("Diary") }))
+    expect render_count() == before + 2
+  })
+}
+
+test "readers who arrive among edits cause at most a render for each, and miss none that's saved" {
+  with_folders([letters(1, 1), letters(1, 2, "Diary"), letters(1, 3, "Wills")], () => {
+    path = each("/aids/reed", "/aids/reed/containers.csv")
+    _ = simulate(only: [], () => tasks.map_index(7, i => {
+      if i < 2 {
+        expect change_folder(1, 2 + i, `{"restriction":"Closed"}`).status() == 200
+        shown = anonymous().get(path)
+        expect shown.contains("Letters") and not shown.contains(["Diary", "Wills"][i])
+      } else {
+        expect anonymous().get(path).contains("Letters")
+      }
+    }))
+
+    expect render_count() <= 3  // one for the list as it began, and one for each edit
   })
 }
 
