@@ -11,6 +11,7 @@ import server/compression
 import server/config
 import server/http
 import server/saved_state
+import server/slots
 import ./public
 import ./render_cache
 import ./staff
@@ -46,7 +47,9 @@ fn main() {
 
   // Check the settings first, since opening the data may upgrade it, and that can't be undone.
   http_config.validate(host)
-  with saved_state.Store = database.open(), render_cache.Rendered = render_cache.new() {
+  with saved_state.Store = database.open(),
+      render_cache.Rendered = render_cache.new(),
+      slots.Slots = slots.SlotTable.new() {
     cores.each(config.core_count(port), _ => {
       http.serve(
         host,

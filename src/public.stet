@@ -1,11 +1,13 @@
 // The routes that researchers use.
 import codec
+import error
 import sha256
 import server/compression { Precompressed }
 import server/http { Anyone, Request, Response }
 import server/page
 import server/saved_state
 import server/sheets
+import server/slots
 import server/verbs { Verbs }
 import ./download
 import ./pages
@@ -15,8 +17,12 @@ import ./state { State, database }
 
 pub fn add_routes(edit router: http.Router<Text>) {
   router.read("GET /", show_index)
-  router.read("GET /aids/:id", show_page)
-  router.read("GET /aids/:id/containers.csv", send_download)
+
+  // The largest list takes about a second to render.
+  router.with(http.Options { cpu: 5s }, group => {
+    group.read("GET /aids/:id", show_page)
+    group.read("GET /aids/:id/containers.csv", send_download)
+  })
 }
 
 data Cursor is http.Query { from: Text = "" }
@@ -35,16 +41,34 @@ fn send_download(_: Anyone, request: Request, id: Str) -> Response {
 }
 
 fn serve(request: Request, id: Str, form: Form) -> Response {
-  // The version and the folders have to come from the same moment's state.
-  current = database.state()
-  (key, version) = ("{form.name}/{id}", copy current.version)
-  if Rendered.get(key, version) is some(kept) { return kept.response_for(request) }
-
-  (response, size) = saved_state.read(request, current, state => response_from(state, id, form))
+  version = copy database.state().version
+  response = Rendered.get(key_of(id, form), version)
+    else render_in_turn(request, id, form, version)
     else return page.html(404, pages.not_found())
 
-  Rendered.put(key, version, response, size)
   response.response_for(request)
+}
+
+fn key_of(id: Str, form: Form) -> Text { "{form.name}/{id}" }
+
+// Readers who miss the same response take turns, so the first renders it and the rest find it kept.
+// Returns one that's at least as new as `version`, or none if the finding aid isn't published.
+fn render_in_turn(request: Request, id: Str, form: Form, version: Str) -> Frozen<Precompressed>? {
+  key = key_of(id, form)
+
+  // The request's own time limit ends the wait.
+  slots.run_when_free(key, () => 1, forever, () => {
+    Rendered.get(key, version) else render_and_keep(request, id, form)
+  }) else fail error.unavailable("gave up waiting for a finding aid to be rendered")
+}
+
+fn render_and_keep(request: Request, id: Str, form: Form) -> Frozen<Precompressed>? {
+  // The version and the folders have to come from the same moment's state.
+  current = database.state()
+  version = copy current.version
+  (response, size) = try saved_state.read(request, current, state => response_from(state, id, form))
+  Rendered.put(key_of(id, form), version, response, size)
+  response
 }
 
 // It mustn't fail, since the proof below wouldn't see what a refusal gave away.

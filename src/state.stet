@@ -15,7 +15,8 @@ import ./publication { Publication, as_shown, only_open }
 pub type State {
   aids: store.Table<Text, Aid, store.InMemory, AidIndexes> = store.Table(),
   folders: store.Table<(Text, Int), Folder, store.InMemory, FolderIndexes> = store.Table(),
-  // Every change makes a new one, so a response that was made from this version is up to date.
+  // Every change makes a new one, which sorts after the last. So a response that was made from this
+  // version is up to date.
   pub readonly version: Text = "",
 }
 
