@@ -478,6 +478,15 @@ test "readers who arrive among edits cause at most a render for each, and miss n
   })
 }
 
+test "work on a draft doesn't cause a published finding aid to be rendered again" {
+  with_folders([letters(1, 1)], () => {
+    expect shows_in_both("Letters") and render_count() == 2
+    expect add_aid("hale", is_published: false).status() == 201
+    expect shows_in_both("Letters")
+    expect render_count() == 2
+  })
+}
+
 // All that the public can learn of "reed": its folders, or none if it isn't published.
 fn shown_folders() -> List<Folder>? {
   (page, file) = (anonymous().get("/aids/reed"), anonymous().get("/aids/reed/containers.csv"))
