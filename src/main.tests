@@ -790,19 +790,26 @@ fn Model.check(self, id: Str) {
 }
 
 // Both finding aids begin with four folders. Both are read after each turn, so every edit finds
-// their pages and downloads in the cache.
+// their pages and downloads in the cache. Just those of the one that it changes are rendered again.
 fn play(turns: [Turn]) {
   with_server(() => {
     var models = [Model {}, Model {}]
     for at, id in drawn_ids {
       models[at].act(id, :remove_or_add_aid)
       models[at].add(id, List.filled_by(4, i => letters(1, i + 1)), none)
+      models[at].check(id)
     }
 
     for turn in turns {
       chosen = if turn.is_on_second { 1 } else { 0 }
+      was = copy models
       models[chosen].act(drawn_ids[chosen], turn.action)
-      for at, id in drawn_ids { models[at].check(id) }
+      for at, id in drawn_ids {
+        before = render_count()
+        models[at].check(id)
+        is_stale = models[at] != was[at] or turn.action is :restart(_)
+        expect render_count() - before == if is_stale and models[at].is_published { 2 } else { 0 }
+      }
     }
   })
 }
