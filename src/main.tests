@@ -487,6 +487,23 @@ test "work on a draft doesn't cause a published finding aid to be rendered again
   })
 }
 
+test "a page that's rendered while its finding aid is removed doesn't come back with its id" {
+  with_folders([letters(1, 1, "Diary")], () => {
+    _ = simulate(only: [], () => tasks.map_index(4, i => {
+      if i == 0 {
+        expect archivist().delete("/staff/aids/reed").status() == 204
+        expect anonymous().get("/aids/reed").status() == 404
+        expect add_aid("reed").status() == 201
+        expect not shows_in_both("Diary")
+      } else {
+        expect anonymous().get("/aids/reed").status() is 200 | 404
+      }
+    }))
+
+    expect shown_folders() == some([])
+  })
+}
+
 // All that the public can learn of "reed": its folders, or none if it isn't published.
 fn shown_folders() -> List<Folder>? {
   (page, file) = (anonymous().get("/aids/reed"), anonymous().get("/aids/reed/containers.csv"))

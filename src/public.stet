@@ -41,33 +41,29 @@ fn send_download(_: Anyone, request: Request, id: Str) -> Response {
 }
 
 fn serve(request: Request, id: Str, form: Form) -> Response {
-  version = copy database.state().version
-  response = Rendered.get(key_of(id, form), version)
-    else render_in_turn(request, id, form, version)
-    else return page.html(404, pages.not_found())
-
+  response = current_response(request, id, form) else return page.html(404, pages.not_found())
   response.response_for(request)
 }
 
-fn key_of(id: Str, form: Form) -> Text { "{form.name}/{id}" }
+// Returns one that has every edit that was saved before the call, or none if the finding aid isn't
+// published.
+fn current_response(request: Request, id: Str, form: Form) -> Frozen<Precompressed>? {
+  (key, version) = ("{form.name}/{id}", try database.state().published_version(id))
+  if Rendered.get(key, version) is some(kept) { return kept }
 
-// Readers who miss the same response take turns, so the first renders it and the rest find it kept.
-// Returns one that's at least as new as `version`, or none if the finding aid isn't published.
-fn render_in_turn(request: Request, id: Str, form: Form, version: Str) -> Frozen<Precompressed>? {
-  key = key_of(id, form)
-
-  // The request's own time limit ends the wait.
+  // Readers who miss it take turns, so the first renders it and the rest find it kept. The
+  // request's own time limit ends the wait.
   slots.run_when_free(key, () => 1, forever, () => {
-    Rendered.get(key, version) else render_and_keep(request, id, form)
+    Rendered.get(key, version) else render_and_keep(request, id, form, key)
   }) else fail error.unavailable("gave up waiting for a finding aid to be rendered")
 }
 
-fn render_and_keep(request: Request, id: Str, form: Form) -> Frozen<Precompressed>? {
+fn render_and_keep(request: Request, id: Str, form: Form, key: Str) -> Frozen<Precompressed>? {
   // The version and the folders have to come from the same moment's state.
   current = database.state()
-  version = copy current.version
+  version = try current.published_version(id)
   (response, size) = try saved_state.read(request, current, state => response_from(state, id, form))
-  Rendered.put(key_of(id, form), version, response, size)
+  Rendered.put(key, version, response, size)
   response
 }
 

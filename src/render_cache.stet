@@ -17,8 +17,8 @@ pub locked port Rendered = Entries { get, put }
 
 pub fn new() -> Entries { Entries {} }
 
-// Returns what was put for this key, but only if it was made from this version of the data or a
-// later one.
+// Returns what was put for this key, but only if it was made from this version of its finding
+// aid or a later one.
 pub fn Entries.get(edit self, key: Text, version: Text) -> Frozen<Precompressed>? {
   entry = try @by_key.get(key)
   if entry.version >= version { entry.response } else { none }

@@ -15,12 +15,12 @@ import ./publication { Publication, as_shown, only_open }
 pub type State {
   aids: store.Table<Text, Aid, store.InMemory, AidIndexes> = store.Table(),
   folders: store.Table<(Text, Int), Folder, store.InMemory, FolderIndexes> = store.Table(),
-  // Every change makes a new one, which sorts after the last. So a response that was made from this
-  // version is up to date.
-  pub readonly version: Text = "",
+  // Every change to a finding aid or its folders gives it a new version, which sorts after the
+  // last. So a response that was made from this version is up to date.
+  versions: store.Table<Text, Text> = store.Table(),
 }
 
-pub State is store.Tables
+pub State is store.Tables { removed = ["version"] }
 
 data AidIndexes { published_title: store.Index<Text> }
 
@@ -128,6 +128,15 @@ pub fn State.remove_aid(edit self, id: Str) {
 
 pub spec fn State.published_aid(self, id: Str) -> Aid? {
   if @aids.row(id) is some(aid) and aid.is_published { aid } else { none }
+}
+
+// Returns none for a draft, as `publication` does.
+pub fn State.published_version(self, id: Str) -> Text? {
+  claim (result is none) == (@published_aid(id) is none)
+
+  aid = try @aids.get(id)
+  if not aid.is_published { return none }
+  @versions.get(id) else ""  // It may not have been changed since before versions were kept.
 }
 
 // Returns none for a draft, as if there were no such finding aid.
@@ -359,13 +368,37 @@ fn State.put_folder(edit self, id: Str, position: Int, folder: Folder) {
   @folders.put((id, position), folder)
 }
 
+// The finding aids that were added, changed or removed since `before`, or whose folders were.
+fn State.changed_ids(self, before: State) -> Set<Text> {
+  var ids = Set<Text>()
+  _ = @aids.all_changes(before.aids, (id, _, _) => {
+    ids.add(id)
+    true
+  })
+
+  _ = @folders.all_changes(before.folders, ((id, _), _, _) => {
+    ids.add(id)
+    true
+  })
+
+  ids
+}
+
 pub State is saved_state.Stored {
-  fn add_to_change(_before: State, edit after: State, edit tx: Tx) { after.version = tx.new_id() }
+  fn add_to_change(before: State, edit after: State, edit tx: Tx) {
+    for id in after.changed_ids(before) {
+      if after.aids.has(id) {
+        after.versions.put(id, tx.new_id())
+      } else {
+        after.versions.remove(id)
+      }
+    }
+  }
 
   // This runs after every change, whichever route made it. If a rule is broken, nothing is saved.
   fn rules(before: State, after: State, edit tx: Tx) {
     // A new table won't compile until it's listed here.
-    State { aids, folders, version: _ } = after
+    State { aids, folders, versions: _ } = after
 
     // Only staff can sign in, and a change from a public route has no user.
     is_unchanged = aids.all_changes(before.aids, (_, _, _) => false)
