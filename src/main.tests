@@ -376,6 +376,22 @@ test "an accented title is listed among the others with its letter" {
   })
 }
 
+test "a name is listed where a researcher would look for it, however it's written" {
+  titles: List<Text> = each(
+    ["Eames", "Éliot", "Evans"],
+    ["García, Ana", "Garcia, Zoe"],
+    ["Lewis", "Łukasz", "Mudd", "Østby", "Zorn"],
+    ["O’Brien", "Oliver", "O'Neill"],
+    ["Abbot", "“Hale” papers", "\"Reed\" papers", "Zorn"],
+    ["Lee papers", "Lee-Smith papers", "Lee – Tate letters", "Leeds papers"],
+  )
+
+  with_server(() => {
+    for id, title in titles.reversed() { _ = add_aid("{id}", title) }
+    expect reading.texts_of(anonymous().get("/").body, "li") == titles
+  })
+}
+
 test "long lists of finding aids go on to another page" {
   with_server(() => {
     for i in 0..=200 {
