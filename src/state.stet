@@ -3,10 +3,10 @@
 part proofs/state
 
 import error
-import unicode
 import server/saved_state { Tx }
 import server/store
 import ./catalog { Aid, AidId, Folder, Place, max_folders }
+import ./filing
 import ./folding { expand }
 import ./publication { Publication, as_shown, only_open }
 
@@ -26,7 +26,7 @@ data AidIndexes { published_title: store.Index<Text> }
 
 AidIndexes is store.Indexes<Text, Aid> {
   fn add_keys(edit self, _id: Text, aid: Aid) {
-    if aid.is_published { @published_title.add(unicode.nfd(unicode.lower(aid.title))) }
+    if aid.is_published { @published_title.add(filing.key(aid.title)) }
   }
 }
 
