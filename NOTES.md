@@ -5,7 +5,9 @@
 - **What are a folded run's dates?** Runs are folded by title alone. So that no folder's dates are lost, a run shows them once if they're all the same, and otherwise folder by folder.
 - **Does every access restriction hide a folder?** Yes, whatever it says, and until staff remove it. A researcher can still see a gap in the numbers, which looks just like a missing folder.
 - **Are box and folder numbers always whole numbers?** They're taken to be, so "Box 3a" can't be entered.
-- **Should the download split a very long run?** It doesn't, so that its rows are the page's. But a run of over about 1,000 folders whose dates differ then has a Dates cell that's longer than the 32,767 characters that Excel holds.
+- **Should the download split a very long run?** It doesn't, so that its rows are the page's. But a cell can then be longer than the 32,767 characters that Excel holds: Dates, for a run of over about 1,000 folders whose dates differ, and Location, for one of over about 1,500 segments. Splitting it would keep every folder in Excel, but show one run as several rows.
+- **Should the download mark dates as text?** It doesn't, since Excel would show a ' before every span such as 1901-1905. So a spreadsheet may take "1901-02" for February 1901, or "(1901)" for a negative number.
+- **Should characters that can't be seen be refused?** Only ASCII's control characters are. So a title may have Unicode's line separator or a zero-width space, or an é that's typed as two characters, and then doesn't fold with one that looks the same. Refusing or normalizing those would mean converting the saved titles.
 
 ## What must always hold
 1. Expanding a list's ranges gives back exactly its open folders, with their titles and dates, in their original order.
@@ -29,4 +31,5 @@
 - A gap in the numbers starts a new segment in the same row, as in "Box 3, folder 4; Box 3, folders 6–7".
 - On a page, a row's dates by folder start closed if it has more than 12 folders.
 - In the download, a cell that a spreadsheet could run as a formula gets a ' in front, and so does a title that it would take for a number.
+- The front page files titles word by word, ignoring case, accents and punctuation. A dash or a slash counts as a space. A leading "The" counts, and digits are compared one at a time, so "Ward 10" comes before "Ward 2".
 - Lists of finding aids have up to 200 to a page.

@@ -7,7 +7,7 @@ An HTTP service that publishes an archive's finding aids, as web pages and as CS
     stet build
     STAFF_TOKENS=ann:[REDACTED] tmp/main
 
-`STAFF_TOKENS` has a `name:token` pair for each archivist, with commas between them. `HOST` and `PORT` say where to listen (127.0.0.1 and 8080), `HOSTS` lists the site's public names, and `DATA` is the folder for its data (data/). Serve it through an HTTPS proxy, with `STET_BEHIND_PROXY=https`, so that tokens aren't sent in the clear.
+`STAFF_TOKENS` has a `name:token` pair for each archivist, with commas between them. `HOST` and `PORT` say where to listen (127.0.0.1 and 8080), `HOSTS` lists the site's public names, and `DATA` is the folder for its data (data/). Serve it through an HTTPS proxy, with `STET_BEHIND_PROXY=https`, so that tokens aren't sent in the clear. Large replies that are being sent may take up a quarter of the memory limit (`STET_MEMORY`), and past that a reader gets a 503 that says to try again.
 
 While it runs, enter a finding aid and publish it:
 
@@ -42,7 +42,7 @@ The download has one row of three folders, "Box 3, folders 8–9; Box 4, folder 
 | `POST /staff/aids/ID/folders` | Adds `folders` at the end, or ahead of the one in `"before": {"box": 3, "number": 8}` |
 | `PATCH`, `DELETE /staff/aids/ID/boxes/BOX/folders/NUMBER` | Changes the fields that are sent, or removes the folder |
 
-A refusal has an `error` code and a `message`. A write that repeats an `Idempotency-Key` header is done only once. NOTES.md has the limits and the smaller rules.
+A refusal has an `error` code and a `message`. A write that repeats an `Idempotency-Key` header within a day is done only once. NOTES.md has the limits and the smaller rules.
 
 ## What's proved
 
@@ -78,8 +78,9 @@ Only a signed-in archivist changes data, no box and folder number is listed twic
 - Writing the folded list as HTML and CSV. Generated lists are read back from both by separate code.
 - The routes as a whole. Two finding aids are taken through drawn sequences of edits, kills and power losses. After each step, their staff lists, pages and downloads, and the front page, are compared with plain lists.
 - That a restriction or a withdrawal shows at once, although responses are cached and compressed.
+- That an edit has only its own finding aid's page and download rendered again, and just once, however many readers ask for them.
 - That a researcher gets the same replies with or without a restricted folder or a draft, and that a wrong token is refused.
 - That the front page has every published finding aid, in order of title.
 - That a change is saved whole or not at all, through crashes, disk faults and simultaneous edits.
 - That what's just inside each limit is accepted, and what's just outside is refused.
-- A list of the largest size, on the built server.
+- A list of the largest size, on the built server, with 200 readers who reload it just after an edit.
