@@ -24,6 +24,10 @@ While it runs, enter a finding aid and publish it:
 
 The download has one row of three folders, "Box 3, folders 8–9; Box 4, folder 1". So does the page, at http://127.0.0.1:8080/aids/reed.
 
+Titles that only look the same don't fold, as when one has a zero-width space, or an é that's typed as two characters.
+
+A spreadsheet may misread dates such as "1901-02", unless the Dates column is imported as text.
+
 ## Routes
 
 | For anyone | |
