@@ -63,6 +63,7 @@ These are about the functions in src/state.stet that the routes call. That a rou
 - A published finding aid's ranges expand to exactly the open folders of its saved list, with their titles and dates, each once and in the saved order. So no range joins different titles, skips a number or crosses into another box.
 - Nothing is left unfolded: neighboring rows have different titles, and neighboring ranges can't be joined.
 - The total, and each row's count, equal the number of folders that the ranges expand to.
+- A row's lines of dates expand to exactly its folders, in order. The folders on a line all have that line's dates, and neighboring lines have different ones.
 
 These stop at the folded list. Writing it as HTML and CSV is only tested.
 

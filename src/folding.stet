@@ -62,6 +62,7 @@ pub fn fold(folders: [Listed]) -> List<Run> {
 
 fn Run.of(folder: Listed) -> Run {
   claim expand_run(result) == [as_expanded(folder)] and result.title == folder.title
+  claim result.first_dates() == folder.dates
 
   Run { title: folder.title, ranges: [Range.of(folder)] }
 }
@@ -69,6 +70,7 @@ fn Run.of(folder: Listed) -> Run {
 fn Run.add(edit self, folder: Listed) {
   proved require folder.title == @title
   claim expand_run(self) == expand_run(old self) + [as_expanded(folder)] and @title == old @title
+  claim @first_dates() == (old self).first_dates()
 
   at = @ranges.size - 1
   if @ranges[at].box == folder.box and @ranges[at].last + 1 == folder.number {
@@ -97,4 +99,44 @@ pub fn Run.folder_count(self) -> Int {
   claim result == expand_run(self).size
 
   @ranges.sum(range => range.dates.size)
+}
+
+// Cuts the run wherever its dates change.
+pub fn Run.split_by_dates(self) -> List<Run> {
+  claim expand(result) == expand_run(self)
+  claim every part in result { has_same_dates(part) }
+
+  // No two parts could have been written as one.
+  claim every i in 1..result.size { result[i - 1].first_dates() != result[i].first_dates() }
+
+  folders = @folders()
+  var parts = List<Run>()
+  for done, folder in folders {
+    invariant expand(parts) == folders[..done].map(each => as_expanded(each))
+    invariant every part in parts { part.title == @title and has_same_dates(part) }
+    invariant every i in 1..parts.size { parts[i - 1].first_dates() != parts[i].first_dates() }
+
+    if parts.last() is some(part) and part.first_dates() == folder.dates {
+      parts[parts.size - 1].add(folder)
+    } else {
+      parts.push(Run.of(folder))
+    }
+  }
+
+  parts
+}
+
+spec fn has_same_dates(run: Run) -> Bool {
+  every folder in expand_run(run) { folder.dates == run.first_dates() }
+}
+
+pub fn Run.first_dates(self) -> Str { @ranges[0].dates[0] }
+
+fn Run.folders(self) -> List<Listed> {
+  claim result.map(folder => as_expanded(folder)) == expand_run(self)
+  claim every folder in result { folder.title == @title }
+
+  @ranges.flat_map(range => List.filled_by(range.dates.size, i => {
+    Listed { box: range.box, number: range.first + i, title: @title, dates: range.dates[i] }
+  }))
 }

@@ -8,7 +8,7 @@ import server/request_search
 import server/scenarios { Reply, TestClient, anonymous, as_user, kill, power_loss, start }
 import server/two_worlds
 import ./catalog { Folder, Number, Place, Title }
-import ./reading
+import ./reading { Row, correspondence }
 import ./render_cache { Rendered }
 
 with scenarios
@@ -233,6 +233,58 @@ test "the page links to a download that has the same rows" {
       ["Letters", "Box 3, folders 4–5; Box 4, folder 1", "1901", "3"],
       ["Maps", "Box 4, folder 2", "1901", "1"],
     ]
+  })
+}
+
+fn page_rows() -> List<Row> { reading.rows_of_page(anonymous().get("/aids/reed").body) }
+
+fn download_rows() -> List<Row> {
+  reading.rows_of_download(anonymous().get("/aids/reed/containers.csv").body)
+}
+
+// Expects the page and the download to have the same single row, and returns it.
+fn only_row() -> Row {
+  rows = page_rows()
+  expect rows.size == 1 and download_rows() == rows
+  rows[0]
+}
+
+test "neighbors with the same dates share a line, and dates that come back get a new one" {
+  folders = [(3, 8, "1901"), (3, 9, "1901"), (4, 1, "1901"), (4, 2, "1902"), (4, 3, "1901")]
+  with_folders(folders.map(((box, number, dates)) => correspondence(box, number, dates)), () => {
+    expect only_row() == Row {
+      title: "Correspondence",
+      location: "Box 3, folders 8–9; Box 4, folders 1–3",
+      dates: [
+        "Box 3, folders 8–9; Box 4, folder 1: 1901",
+        "Box 4, folder 2: 1902",
+        "Box 4, folder 3: 1901",
+      ],
+      count: "5",
+    }
+  })
+}
+
+test "a restricted folder's dates don't end a line" {
+  folders = [
+    correspondence(1, 1, "1901"),
+    restricted(1, 2, "Correspondence"),
+    correspondence(1, 3, "1901"),
+    correspondence(1, 4, "1902"),
+  ]
+
+  with_folders(folders, () => {
+    row = only_row()
+    expect row.count == "3"
+    expect row.dates == ["Box 1, folder 1; Box 1, folder 3: 1901", "Box 1, folder 4: 1902"]
+  })
+}
+
+test "70 boxes that are dated a year to a box have 70 lines" {
+  with_folders(reading.boxes_by_year(70), () => {
+    row = only_row()
+    expect row.count == "1400"
+    expect row.dates == List.filled_by(70, i => "Box {1 + i}, folders 1–20: {1901 + i}")
   })
 }
 

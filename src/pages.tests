@@ -60,12 +60,17 @@ fn starts_open(folders: [Folder]) -> List<Bool> {
   })
 }
 
-test "dates by folder start closed if a row has more than 12 folders" {
+test "dates by folder start closed if they have more than 12 lines" {
   expect starts_open(diaries(each(2, 12))) == [true]
   expect starts_open(diaries(each(13, 100))) == [false]
 
   // A restricted folder isn't one of the row's.
   expect starts_open(diaries(12) + [Folder { ..diaries(13)[12], restriction: "Closed" }]) == [true]
+}
+
+test "it's the lines of dates that count, however many folders they cover" {
+  (boxes, is_open) = each((12, true), (13, false), (70, false))
+  expect starts_open(reading.boxes_by_year(boxes)) == [is_open]
 }
 
 test "dates that a whole row shares are never hidden" {

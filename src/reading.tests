@@ -69,22 +69,27 @@ pub fn expanded(rows: [Row]) -> List<Folder> {
   for Row { title, location, dates: lines, count } in rows {
     expect folders.last()?.title != title
     places = places_in(location)
-    expect count == "{places.size}" and (lines.size == 1 or lines.size == places.size)
-    for index, (box, number) in places {
-      dates = if lines.size == 1 {
-        lines[0]
-      } else {
-        lines[index].strip_prefix("Box {box}, folder {number}: ") else panic("bad dates")
-      }
-
+    expect count == "{places.size}"
+    dated = if lines is [only] { places.map(place => (place, only)) } else { dates_in(lines) }
+    expect dated.map(((place, _)) => place) == places
+    for ((box, number), dates) in dated {
       folders.push(Folder { box, number, title, dates, restriction: none })
     }
-
-    added = folders.last_items(places.size)
-    expect added.all(folder => folder.dates == added[0].dates) == (lines.size == 1)
   }
 
   folders
+}
+
+// Reads lines such as "Box 3, folders 8–9: 1901" as each folder's place and dates.
+fn dates_in(lines: [Text]) -> List<((Number, Number), Text)> {
+  var dated = List<((Number, Number), Text)>()
+  for line in lines {
+    (location, some(dates)) = line.cut_text(": ") else panic("bad dates")
+    expect dated.last()?.1 != dates
+    for place in places_in(location) { dated.push((place, dates)) }
+  }
+
+  dated
 }
 
 // Reads "Box 3, folders 4–9; Box 4, folder 1" as (box, number) for each folder.
@@ -136,4 +141,13 @@ pub fn drawn_list(steps: [Step], title: Title, dates: Dates) -> List<Folder> {
   }
 
   folders
+}
+
+pub fn correspondence(box: Number, number: Number, dates: Dates) -> Folder {
+  Folder { box, number, title: "Correspondence", dates, restriction: none }
+}
+
+// Boxes of 20 folders, which are dated 1901 in box 1, 1902 in box 2, and so on.
+pub fn boxes_by_year(count: Size) -> List<Folder> {
+  List.filled_by(count * 20, i => correspondence(1 + i / 20, 1 + i % 20, "{1901 + i / 20}"))
 }

@@ -5,24 +5,14 @@ import ./folding { Range, Run }
 pub fn location(run: Run) -> Text { run.ranges.map(segment).join("; ") }
 
 fn segment(range: Range) -> Text {
-  if range.first == range.last { return one_folder(range.box, range.first) }
+  if range.first == range.last { return "Box {range.box}, folder {range.first}" }
   "Box {range.box}, folders {range.first}–{range.last}"
 }
 
-fn one_folder(box: Int, number: Int) -> Text { "Box {box}, folder {number}" }
-
-// Returns the dates alone if all of the run's folders have the same, and otherwise a line for each
-// folder, as in "Box 3, folder 4: 1901".
+// Returns the dates alone if all of the run's folders have the same. Otherwise, neighbors with the
+// same dates share a line, as in "Box 3, folders 8–9; Box 4, folder 1: 1901".
 pub fn date_lines(run: Run) -> List<Text> {
-  first = run.ranges[0].dates[0]
+  first = run.first_dates()
   if run.ranges.all(range => range.dates.all(dates => dates == first)) { return [first] }
-
-  var lines = List<Text>()
-  for range in run.ranges {
-    for offset, dates in range.dates {
-      lines.push("{one_folder(range.box, range.first + offset)}: {dates}")
-    }
-  }
-
-  lines
+  run.split_by_dates().map(part => "{location(part)}: {part.first_dates()}")
 }
