@@ -44,3 +44,22 @@ test "a byte-order mark at the start of a cell is kept" {
   odd = Folder { box: 1, number: 1, title: "\u{feff}a", dates: "\u{feff}a", restriction: none }
   expect read_back([odd]) == [odd]
 }
+
+const excel_limit = 32_767
+
+test "a long run's Dates fit in Excel" {
+  expect reading.longest_cell(csv_of(reading.boxes_by_day())) <= excel_limit
+}
+
+test "a long run's Location fits in Excel" {
+  expect reading.longest_cell(csv_of(reading.odd_numbered())) <= excel_limit
+}
+
+// Folders whose dates take turns, and get a ' before each = in the download.
+fn heavily_marked(count: Size) -> List<Folder> {
+  List.filled_by(count, i => reading.correspondence(1, 100 + i, [",=", ";="][i % 2].repeat(50)))
+}
+
+test "Dates of under 32,000 bytes still fit in Excel once their ' marks are added" {
+  expect reading.longest_cell(csv_of(heavily_marked(250))) <= excel_limit
+}

@@ -2,6 +2,7 @@
 // or the wording.
 import csv
 import html
+import time
 import ./catalog { Dates, Folder, Number, Title }
 
 // A row of a container list, with each line of its dates.
@@ -150,4 +151,22 @@ pub fn correspondence(box: Number, number: Number, dates: Dates) -> Folder {
 // Boxes of 20 folders, which are dated 1901 in box 1, 1902 in box 2, and so on.
 pub fn boxes_by_year(count: Size) -> List<Folder> {
   List.filled_by(count * 20, i => correspondence(1 + i / 20, 1 + i % 20, "{1901 + i / 20}"))
+}
+
+// The same 70 boxes, with each folder dated a day after the last, from 1901-01-01.
+pub fn boxes_by_day() -> List<Folder> {
+  start = time.parse("1901-01-01T00:00:00Z") else panic("bad time")
+  List.filled_by(1_400, i => {
+    correspondence(1 + i / 20, 1 + i % 20, time.format(start + 24h * i).first_bytes(10))
+  })
+}
+
+// Folders 1, 3, 5 and so on to 3999, so that each is a segment of its own.
+pub fn odd_numbered() -> List<Folder> {
+  List.filled_by(2_000, i => correspondence(1, 1 + 2 * i, "1901"))
+}
+
+// The length of a download's longest cell, as Excel counts it: in UTF-16, and with any ' marks.
+pub fn longest_cell(download: Str) -> Int {
+  csv.rows(download, ',').flat_map(row => row.map(cell => cell.utf16_size())).max() else 0
 }
