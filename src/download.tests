@@ -1,9 +1,11 @@
 import ./catalog { Aid, Dates, Folder, Title }
-import ./reading { Step }
+import ./pages
+import ./reading { Row, Step }
+
+const papers = Aid { title: "Papers", description: "", is_published: true }
 
 fn csv_of(folders: [Folder]) -> Text {
-  aid = Aid { title: "Papers", description: "", is_published: true }
-  var sheet = container_list(publication.of(aid, folders))
+  var sheet = container_list(publication.of(papers, folders))
   sheet.take_text()
 }
 
@@ -62,4 +64,94 @@ fn heavily_marked(count: Size) -> List<Folder> {
 
 test "Dates of under 32,000 bytes still fit in Excel once their ' marks are added" {
   expect reading.longest_cell(csv_of(heavily_marked(250))) <= excel_limit
+}
+
+// The rest of this file draws lists that are long enough to fill a cell, a stretch at a time.
+data Stretch {
+  size: StretchSize,
+  has_gaps: Bool,
+  wording: Wording,
+  folders_to_a_date: FoldersToADate,
+  has_other_title: Bool,
+  has_restrictions: Bool,
+}
+
+table StretchSize | folders: Size {
+  one             | 1
+  some_left       | 130
+  whole_row       | 250
+  one_over        | 251
+  long            | 1_300
+}
+
+type FoldersToADate = Int where 1 <= it <= 3
+type Stretches = List<Stretch> where it.size <= 3
+
+// Dates are one of these and a digit, in up to 100 bytes.
+table Wording | start: Str {
+  year        | "190"
+  longest     | "x".repeat(99)
+  accented    | "é".repeat(49)
+  beyond_bmp  | "📅".repeat(24)
+  quoted      | "\"".repeat(99)
+  few_marks   | ",=".repeat(4) + "x".repeat(91)
+  many_marks  | ",=".repeat(49)
+}
+
+fn long_list(stretches: [Stretch]) -> List<Folder> {
+  var folders = List<Folder>()
+  for at, stretch in stretches {
+    for i in 0..stretch.size.folders {
+      folders.push(Folder {
+        box: 999_999 - at,
+        number: 100_000 + if stretch.has_gaps { 2 * i } else { i },
+        title: if stretch.has_other_title { "Maps" } else { "Letters" },
+        dates: "{stretch.wording.start}{i / stretch.folders_to_a_date % 10}",
+        restriction: if stretch.has_restrictions and i % 7 == 0 { "Closed" } else { none },
+      })
+    }
+  }
+
+  folders
+}
+
+fn page_of(folders: [Folder]) -> Text {
+  pages.finding_aid("reed", publication.of(papers, folders)).into_text()
+}
+
+// The rows that the download should have for one of the page's. Each is what a page would show of
+// just its own folders.
+fn wanted_rows(whole: Row) -> List<Row> {
+  is_short = whole.location.size <= 32_000 and whole.dates.join("\n").size <= 32_000
+  if is_short and fits_with_marks(whole) { return [whole] }
+  in_rows_of(250, whole)
+    .flat_map(row => if fits_with_marks(row) { [row] } else { in_rows_of(125, row) })
+}
+
+fn in_rows_of(size: Int, whole: Row) -> List<Row> {
+  folders = reading.folders_in(whole)
+  folders.chunks(size).list().flat_map(part => reading.rows_of_page(page_of(part)))
+}
+
+// In drawn dates, each = gets a mark, and nothing else does.
+fn fits_with_marks(row: Row) -> Bool {
+  dates = row.dates.join("\n")
+  dates.utf16_size() + dates.count("=") <= excel_limit
+}
+
+test "however long its runs, a download fits in Excel and has every open folder" (
+  stretches: Stretches,
+) {
+  folders = long_list(stretches)
+  (file, page) = (csv_of(folders), page_of(folders))
+  expect reading.longest_cell(file) <= excel_limit
+
+  rows = reading.rows_of_download(file)
+  read = rows.flat_map(reading.folders_in)
+  expect read == folders.filter(folder => folder.restriction is none)
+  expect reading.total_of_page(page) == read.size.with_noun("folder", "folders")
+
+  page_rows = reading.rows_of_page(page)
+  expect reading.expanded(page_rows) == read
+  expect rows == page_rows.flat_map(wanted_rows)
 }

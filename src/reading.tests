@@ -63,22 +63,22 @@ fn text_of(tokens: [html.Token]) -> Text {
   all
 }
 
-// The folders that the rows stand for. It also checks each row's count, and that nothing could have
-// been written more briefly.
+// The folders that the rows stand for. It also checks that each run is in one row.
 pub fn expanded(rows: [Row]) -> List<Folder> {
-  var folders = List<Folder>()
-  for Row { title, location, dates: lines, count } in rows {
-    expect folders.last()?.title != title
-    places = places_in(location)
-    expect count == "{places.size}"
-    dated = if lines is [only] { places.map(place => (place, only)) } else { dates_in(lines) }
-    expect dated.map(((place, _)) => place) == places
-    for ((box, number), dates) in dated {
-      folders.push(Folder { box, number, title, dates, restriction: none })
-    }
-  }
+  for i in 1..rows.size { expect rows[i - 1].title != rows[i].title }
+  rows.flat_map(folders_in)
+}
 
-  folders
+// The folders that one row stands for. It also checks the row's count, and that nothing could have
+// been written more briefly.
+pub fn folders_in(row: Row) -> List<Folder> {
+  places = places_in(row.location)
+  expect row.count == "{places.size}"
+  dated = if row.dates is [only] { places.map(place => (place, only)) } else { dates_in(row.dates) }
+  expect dated.map(((place, _)) => place) == places
+  dated.map((((box, number), dates)) => {
+    Folder { box, number, title: row.title, dates, restriction: none }
+  })
 }
 
 // Reads lines such as "Box 3, folders 8–9: 1901" as each folder's place and dates.
