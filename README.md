@@ -24,6 +24,8 @@ While it runs, enter a finding aid and publish it:
 
 The download has one row of three folders, "Box 3, folders 8–9; Box 4, folder 1". So does the page, at http://127.0.0.1:8080/aids/reed.
 
+A run that's too long for a cell in Excel is one row on the page, and several in the download.
+
 Titles that only look the same don't fold, as when one has a zero-width space, or an é that's typed as two characters.
 
 A spreadsheet may misread dates such as "1901-02", unless the Dates column is imported as text.
@@ -61,11 +63,12 @@ These are about the functions in src/state.stet that the routes call. That a rou
 
 **Folding it**
 - A published finding aid's ranges expand to exactly the open folders of its saved list, with their titles and dates, each once and in the saved order. So no range joins different titles, skips a number or crosses into another box.
-- Nothing is left unfolded: neighboring rows have different titles, and neighboring ranges can't be joined.
+- Nothing is left unfolded: neighboring runs have different titles, and neighboring ranges can't be joined.
 - The total, and each row's count, equal the number of folders that the ranges expand to.
-- A row's lines of dates expand to exactly its folders, in order. The folders on a line all have that line's dates, and neighboring lines have different ones.
+- Cutting a row into lines of dates keeps exactly its folders, in order. The folders on a line all have that line's dates, and neighboring lines have different ones.
+- However the download splits a run, its rows expand to exactly that run's folders, with their titles and dates, in order.
 
-These stop at the folded list. Writing it as HTML and CSV is only tested.
+These stop at the folded rows. Writing them as HTML and CSV is only tested, and so are which runs are split, where, and that every cell then fits in Excel.
 
 **Hiding the rest**
 - A newly rendered page or download, with its ETag, depends only on that finding aid and its open folders. So it gives away nothing of restricted folders or other finding aids.
@@ -81,6 +84,7 @@ Only a signed-in archivist changes data, no box and folder number is listed twic
 ## What's only tested
 
 - Writing the folded list as HTML and CSV. Generated lists are read back from both by separate code.
+- That no cell is too long for Excel, and that a long run is split just where NOTES.md says, in generated lists of up to 3,900 folders. The cells are measured by the tests, and haven't been opened in Excel.
 - The routes as a whole. Two finding aids are taken through drawn sequences of edits, kills and power losses. After each step, their staff lists, pages and downloads, and the front page, are compared with plain lists.
 - That a restriction or a withdrawal shows at once, although responses are cached and compressed.
 - That an edit has only its own finding aid's page and download rendered again, and just once, however many readers ask for them.

@@ -66,6 +66,44 @@ test "Dates of under 32,000 bytes still fit in Excel once their ' marks are adde
   expect reading.longest_cell(csv_of(heavily_marked(250))) <= excel_limit
 }
 
+fn counts_of(folders: [Folder]) -> List<Text> {
+  reading.rows_of_download(csv_of(folders)).map(row => row.count)
+}
+
+test "only a row that its marks make too long is cut after 125 folders" {
+  plain = List.filled_by(300, i => reading.correspondence(2, i, "{i}"))
+  expect counts_of(heavily_marked(200)) == ["125", "75"]
+  expect counts_of(heavily_marked(250) + plain) == ["125", "125", "250", "50"]
+}
+
+test "a marked cell may have just as many characters as Excel holds" {
+  start = heavily_marked(192) + [reading.correspondence(2, 1, "1901")]
+  room = excel_limit - reading.longest_cell(csv_of(start)) - "\nBox 2, folder 2: ".size
+
+  // Excel counts an é as one character, though it's two bytes.
+  fitting = start + [reading.correspondence(2, 2, "é" + "a".repeat(room - 1))]
+  expect reading.longest_cell(csv_of(fitting)) == excel_limit and counts_of(fitting) == ["194"]
+
+  // It counts this calendar as two.
+  too_long = start + [reading.correspondence(2, 2, "📅" + "a".repeat(room - 1))]
+  expect counts_of(too_long) == ["125", "69"]
+}
+
+test "a Location may have 32,000 bytes" {
+  // Each of these takes 20 bytes with its "; ", and the last segment takes 20 or 21.
+  start = List.filled_by(1_599, i => reading.correspondence(100 + i % 100, 10 + i / 100, "1901"))
+  expect counts_of(start + [reading.correspondence(999, 9_999, "1901")]) == ["1600"]
+  expect counts_of(start + [reading.correspondence(999, 10_000, "1901")])
+    == ["250", "250", "250", "250", "250", "250", "100"]
+}
+
+test "each row of a split run writes its dates by its own folders" {
+  folders = reading.odd_numbered() + [reading.correspondence(2, 1, "1902")]
+  rows = reading.rows_of_download(csv_of(folders))
+  expect rows.size == 9 and rows[..8].all(row => row.dates == ["1901"])
+  expect rows[8].dates == ["1902"]
+}
+
 // The rest of this file draws lists that are long enough to fill a cell, a stretch at a time.
 data Stretch {
   size: StretchSize,

@@ -101,6 +101,30 @@ pub fn Run.folder_count(self) -> Int {
   @ranges.sum(range => range.dates.size)
 }
 
+// Cuts the run after every `size` folders.
+pub fn Run.split_by_count(self, size: Int) -> List<Run> {
+  require size >= 1
+  claim expand(result) == expand_run(self)
+  claim every part in result { expand_run(part).size <= size }
+  claim every i in 1..result.size { expand_run(result[i - 1]).size == size }
+
+  folders = @folders()
+  var parts = List<Run>()
+  for done, folder in folders {
+    invariant expand(parts) == folders[..done].map(each => as_expanded(each))
+    invariant every part in parts { part.title == @title and expand_run(part).size <= size }
+    invariant every i in 1..parts.size { expand_run(parts[i - 1]).size == size }
+
+    if parts.last() is some(part) and part.folder_count() < size {
+      parts[parts.size - 1].add(folder)
+    } else {
+      parts.push(Run.of(folder))
+    }
+  }
+
+  parts
+}
+
 // Cuts the run wherever its dates change.
 pub fn Run.split_by_dates(self) -> List<Run> {
   claim expand(result) == expand_run(self)

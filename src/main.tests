@@ -298,6 +298,50 @@ fn shows_in_both(text: Str) -> Bool {
   on_page
 }
 
+test "a long run is one row on the page, and rows of 250 open folders in the download" {
+  with_folders(reading.boxes_by_day(), () => {
+    expect page_rows().map(row => row.count) == ["1400"]
+    rows = download_rows()
+    expect rows.map(row => row.count) == ["250", "250", "250", "250", "250", "150"]
+    expect rows.flat_map(reading.folders_in) == reading.boxes_by_day()
+    expect rows[0].location.ends_with("Box 13, folders 1–10")
+    expect rows[0].dates.last() == "Box 13, folder 10: 1901-09-07"
+    expect rows[1].location.starts_with("Box 13, folders 11–20")
+    expect rows[5].location.starts_with("Box 63, folders 11–20")
+    expect rows[5].dates.last() == "Box 70, folder 20: 1904-10-31"
+
+    expect change_folder(1, 1, `{"restriction":"Closed"}`).status() == 200
+    later = download_rows()
+    expect later.map(row => row.count) == ["250", "250", "250", "250", "250", "149"]
+    expect later[0].location.starts_with("Box 1, folders 2–20")
+    expect later[0].location.ends_with("Box 13, folders 1–11")
+    expect reading.total_of_page(anonymous().get("/aids/reed").body) == "1,399 folders"
+  })
+}
+
+test "a run is split for its Location too, and each row shows shared dates once" {
+  with_folders(reading.odd_numbered(), () => {
+    expect page_rows().map(row => row.count) == ["2000"]
+    rows = download_rows()
+    expect rows.size == 8 and rows.all(row => row.count == "250" and row.dates == ["1901"])
+    expect rows[0].location.ends_with("Box 1, folder 499")
+    expect rows[1].location.starts_with("Box 1, folder 501")
+  })
+}
+
+test "a run whose Dates have 32,000 bytes is one row, and with a byte more it's two" {
+  folders = List.filled_by(266, i => correspondence(1, 100 + i, ["a", "b"][i % 2].repeat(100)))
+  with_folders(folders + [correspondence(1, 366, "a".repeat(61))], () => {
+    row = only_row()
+    expect row.count == "267" and row.dates.join("\n").size == 32_000
+
+    expect change_folder(1, 366, json.object().put("dates", "a".repeat(62)).finish()).status()
+      == 200
+    expect download_rows().map(each => "{each.location}: {each.count}")
+      == ["Box 1, folders 100–349: 250", "Box 1, folders 350–366: 17"]
+  })
+}
+
 test "a restriction shows at once, and lasts until it's lifted" {
   with_folders([letters(1, 1), letters(1, 2), letters(1, 3)], () => {
     expect shows_in_both("Box 1, folders 1–3")

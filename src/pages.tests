@@ -24,7 +24,11 @@ test "a page expands to the open folders, and counts them" (
   expect reading.total_of_page(page_of(folders)) == open.size.with_noun("folder", "folders")
 }
 
-test "a page has the same rows as the download" (steps: List<Step>, title: Title, dates: Dates) {
+test "a short list has the same rows in both forms" (
+  steps: List<Step>,
+  title: Title,
+  dates: Dates,
+) {
   folders = reading.drawn_list(steps, title, dates)
   var sheet = download.container_list(publication.of(papers, folders))
   expect reading.rows_of_page(page_of(folders)) == reading.rows_of_download(sheet.take_text())

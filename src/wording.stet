@@ -1,4 +1,4 @@
-// How a run is written. Pages and downloads share this, so that they always agree.
+// How a run is written. Pages and downloads share this, so that they word it alike.
 import ./folding { Range, Run }
 
 // As in "Box 3, folders 4–9; Box 4, folder 1".
