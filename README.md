@@ -93,3 +93,4 @@ Only a signed-in archivist changes data, no box and folder number is listed twic
 - That a change is saved whole or not at all, through crashes, disk faults and simultaneous edits.
 - That what's just inside each limit is accepted, and what's just outside is refused.
 - A list of the largest size, on the built server, with 200 readers who reload it just after an edit.
+- A single run of that size, with the longest lines, on the built server.

@@ -1,4 +1,5 @@
 // Takes the largest container list through the built server, a kill and a crowd of readers.
+// Then it publishes the longest run, which the download has to split.
 //
 // It's run in an empty folder, with the program's path in PROGRAM, a free port in PORT, and that
 // port's address in URL.
@@ -118,6 +119,46 @@ fn check_reloads_after_edit(staff: web.Client, reader: web.Client) {
   if served != reader_count { panic("only {served} of {reader_count} readers were served") }
 }
 
+// Each folder has a segment and a line of its own, which are as long as they can be. In the second
+// half of the run, the dates also get as many ' marks as they can.
+fn folder_in_run(index: Int) -> Folder {
+  pairs = if index < folder_count / 2 { ["\"a", "\"b"] } else { [",=", ";="] }
+  Folder {
+    box: 999_999,
+    number: 100_000 + 2 * index,
+    title: "\"".repeat(500),
+    dates: pairs[index % 2].repeat(50),
+    restriction: none,
+  }
+}
+
+fn check_longest_run(staff: web.Client, reader: web.Client) {
+  _ = staff.post("/staff/aids", :json(`{"id":"big","title":"Big","is_published":true}`))
+  folders = List.filled_by(folder_count, folder_in_run)
+  for batch in folders.chunks(batch_size) { add(staff, Batch { folders: copy batch }) }
+
+  page = fetch(reader, "/aids/big")
+  if page.count("<tr><td>") != 1 or page.count("<li>") != folder_count {
+    panic("the longest run's page is wrong")
+  }
+
+  rows = csv.rows(fetch(reader, "/aids/big/containers.csv"), ',')
+  if rows.any(row => row.any(cell => cell.utf16_size() > 32_767)) { panic("a cell is too long") }
+
+  half = folder_count / 2
+  parts = folders[..half].chunks(250).list() + folders[half..].chunks(125).list()
+  wanted: List<List<Text>> = parts.map(part => [
+    part[0].title,
+    part.map(folder => "Box {folder.box}, folder {folder.number}").join("; "),
+    part.map(folder => "Box {folder.box}, folder {folder.number}: {folder.dates}").join("\n"),
+    "{part.size}",
+  ])
+
+  if rows[1..].map(row => row.map(csv.unescape_formula)) != wanted {
+    panic("the longest run's download is wrong")
+  }
+}
+
 fn main() {
   url = settings.url("URL") else panic("URL isn't set")
   reader = web.Client { site: web.site(url) }
@@ -130,6 +171,7 @@ fn main() {
   check_lists(staff, reader)
   check_reloads_after_edit(staff, reader)
   _ = staff.request("/staff/aids/big", web.Request { method: "DELETE" })
+  check_longest_run(staff, reader)
 
   if exec.stop(server, :term, 10s) is not :exited(0) { panic("the server didn't stop cleanly") }
 }
