@@ -49,7 +49,7 @@ fn rows_of(run: Run) -> List<Run> {
 }
 
 fn fits_in_one_row(run: Run) -> Bool {
-  // So few always fit, which saves writing an ordinary row twice.
+  // Half a row fits even with its marks, so an ordinary run needn't be written out to measure it.
   if run.folder_count() <= folders_per_row / 2 { return true }
 
   cells(run).all(cell => cell.size <= max_cell_bytes and length_in_excel(cell) <= max_excel_cell)
