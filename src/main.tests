@@ -686,11 +686,34 @@ test "folders that are added while their finding aid is removed don't come back 
   })
 }
 
+fn sheet_of(id: Str = "reed") -> Text {
+  reply = archivist().get("/staff/aids/{id}/folders.csv")
+  expect reply.status() == 200
+  reply.body
+}
+
+test "staff download every folder as a sheet, even from a draft" {
+  with_folders([letters(4, 1), restricted(3, 6), letters(3, 4, "May 1950")], () => {
+    expect archivist().patch("/staff/aids/reed", `{"is_published":false}`).status() == 200
+    file = archivist().get("/staff/aids/reed/folders.csv")
+    expect file.header("content-type") == "text/csv; charset=utf-8"
+    expect file.header("content-disposition").contains("reed-folders.csv")
+    expect file.body.starts_with("\u{feff}Box,Folder,Title,Dates,Restriction,Version ")
+    expect csv.rows(file.body, ',')[1..] == [
+      ["4", "1", "Letters", "1901", "", ""],
+      ["3", "6", "Medical files", "1950", "'Closed until 2050", ""],
+      ["3", "4", "'May 1950", "1901", "", ""],
+    ]
+
+    expect archivist().get("/staff/aids/hale/folders.csv").status() == 404
+  })
+}
+
 test "every route but the public ones refuses a stranger" {
   with_folders([restricted(1, 1)], () => {
     public_paths = ["/", "/aids/:id", "/aids/:id/containers.csv", "/healthz"]
     routes = scenarios.served_routes().filter(((_, path)) => not public_paths.has(path))
-    expect routes.size == 9
+    expect routes.size == 10
     for (method, pattern) in routes {
       path = pattern.replace(":id", "reed").replace(":box", "1").replace(":number", "1")
       for stranger in [anonymous(), archivist("mallory")] {

@@ -1,9 +1,11 @@
-// The JSON routes with which staff keep the finding aids.
+// The routes with which staff keep the finding aids.
 import error
 import json { Json }
 import server/http { Created, Reply, Request, Response, Staff }
+import server/sheets
 import server/verbs { Verbs }
 import ./catalog { Aid, AidId, Dates, Description, Folder, Number, Place, Restriction, Title }
+import ./sheet
 import ./state { database }
 
 pub fn add_routes(edit router: http.Router<Text>) {
@@ -19,6 +21,10 @@ pub fn add_routes(edit router: http.Router<Text>) {
   router.with(http.Options { cpu: 3s }, group => {
     group.write("POST /staff/aids/:id/folders", add_folders)
     group.write("DELETE /staff/aids/:id", remove_aid)
+  })
+
+  router.with(http.Options { cpu: 5s }, group => {
+    group.read("GET /staff/aids/:id/folders.csv", send_sheet)
   })
 }
 
@@ -135,5 +141,11 @@ fn remove_folder(
   database.write(request, caller, (state, _) => {
     state.remove_folder(id, Place { box, number })
     http.empty(204)
+  })
+}
+
+fn send_sheet(_: Staff<Text>, request: Request, id: Str) -> Response {
+  database.read(request, state => {
+    sheets.download("{id}-folders.csv", sheet.write(id, state.all_folders(id)))
   })
 }
