@@ -4,12 +4,12 @@ import csv
 import sha256
 import ./catalog { Folder }
 
-table Column  | heading: Str {
-  box         | "Box"
-  number      | "Folder"
-  title       | "Title"
-  dates       | "Dates"
-  restriction | "Restriction"
+pub table Column | heading: Str {
+  box            | "Box"
+  number         | "Folder"
+  title          | "Title"
+  dates          | "Dates"
+  restriction    | "Restriction"
 }
 
 // The code by which a sheet says which list it came from. It's a hash, and not the version that

@@ -1,0 +1,192 @@
+// Reads a sheet that staff send back, or finds what's wrong with it.
+import csv
+import json { Json }
+import unicode
+import ./catalog { Dates, Folder, Number, Restriction, Title, max_folders }
+import ./sheet { Column }
+
+const max_problems = 100
+const max_heading_shown = 500  // in bytes, since a problem repeats its column's heading
+
+// This is far wider than any spreadsheet. Without it, one line of commas could take gigabytes.
+const max_cells_in_row = 1_000_000
+
+pub data Sheet { folders: List<Folder>, version: Text? }
+
+pub data Problem { row: Int, column: Text?, message: Text }
+pub Problem is Json { writes_null = true }
+
+pub type Reading = good(Sheet) | bad(List<Problem>) | too_many_folders
+
+pub fn read(bytes: [u8]) -> Reading {
+  text = bytes.utf8() else {
+    message = "the file isn't UTF-8, so save it as \"CSV UTF-8\""
+    return :bad([Problem { row: first_row_not_utf8(bytes), column: none, message }])
+  }
+
+  strict = csv.repair(text, ',', csv.Leniency { trim_around_quotes: true })
+  var rows = csv.reader(strict, ','), reader = Reader {}
+  rows.max_cells = max_cells_in_row
+  reader.read_rows(edit rows) catch e {
+    reader.problems.add(rows.row_number, none, "the file can't be read as CSV: {e.kind.message()}")
+  }
+
+  if not reader.problems.found.is_empty() { return :bad(reader.problems.found) }
+  if reader.first_rows.size > max_folders { return :too_many_folders }
+  :good(Sheet { folders: reader.folders, version: reader.version.map(version => version.code) })
+}
+
+// A line break between quotes doesn't end a row.
+fn first_row_not_utf8(bytes: [u8]) -> Int {
+  var row = 1, quotes = 0
+  for line in bytes.split('\n') {
+    if line.utf8() is none { break }
+    quotes += line.count(byte => byte == '"')
+    if quotes % 2 == 0 { row += 1 }
+  }
+
+  row
+}
+
+type Problems { found: List<Problem> = [] }
+
+fn Problems.is_full(self) -> Bool { @found.size == max_problems }
+
+fn Problems.add(edit self, row: Int, column: Str?, message: Str) {
+  if @is_full() { return }
+  shown = column.map(heading => Text(heading.first_bytes(max_heading_shown)))
+  @found.push(Problem { row, column: shown, message })
+}
+
+data VersionColumn { position: Int, heading: Text, code: Text }
+
+type Reader {
+  positions: Map<Column, Int> = Map(),
+  version: VersionColumn? = none,
+  first_rows: Map<(Number, Number), Int> = Map(),  // where each box and number was first listed
+  folders: List<Folder> = [],
+  problems: Problems = Problems {},
+}
+
+fn Reader.read_rows(edit self, edit rows: csv.Reader) {
+  if next_filled(edit rows) {
+    @read_headings(rows.row_number, rows.row)
+  } else {
+    @read_headings(1, [])
+  }
+
+  if not @problems.found.is_empty() { return }
+
+  while not @problems.is_full() and next_filled(edit rows) {
+    @read_folder(rows.row_number, rows.row)
+    @report_stray_text(rows.row_number, rows.row)
+  }
+}
+
+// Moves on to the next row that isn't empty, and returns false if there's none.
+fn next_filled(edit rows: csv.Reader) -> Bool {
+  while rows.next() {
+    if rows.row.any(cell => not unicode.trim(cell).is_empty()) { return true }
+  }
+
+  false
+}
+
+fn Reader.read_headings(edit self, row: Int, cells: [Text]) {
+  for position, cell in cells {
+    heading = unicode.trim(cell)
+    if Column.all.first_where(column => column.heading.equals_no_case_ascii(heading))
+        is some(column) {
+      if @positions.has(column) {
+        @problems.add(row, column.heading, "this heading is there twice")
+      }
+
+      @positions[column] = position
+    } else if heading.lower_ascii().strip_prefix("version ") is some(code) {
+      if @version is not none {
+        @problems.add(row, heading, "a sheet can have only one version")
+      }
+
+      @version = VersionColumn { position, heading, code: unicode.trim(code) }
+    } else if not heading.is_empty() {
+      @problems.add(row, heading, "a heading must be Box, Folder, Title, Dates or Restriction")
+    }
+  }
+
+  for column in Column.all {
+    if not @positions.has(column) {
+      @problems.add(row, column.heading, "this heading is missing")
+    }
+  }
+}
+
+fn Reader.read_folder(edit self, row: Int, cells: [Text]) {
+  box = number_in(@cell(cells, :box))
+  number = number_in(@cell(cells, :number))
+  title = Title.of(@cell(cells, :title))
+  dates = Dates.of(unless_empty(@cell(cells, :dates)) else "undated")
+  reason = unless_empty(@cell(cells, :restriction))
+  restriction = if reason is some(text) { Restriction.of(text) } else { none }
+
+  if box is none { @report_unfit(row, :box) }
+  if number is none { @report_unfit(row, :number) }
+  if box is some(in_box) and number is some(in_order) { @claim_place(row, in_box, in_order) }
+  if title is none { @report_unfit(row, :title) }
+  if dates is none { @report_unfit(row, :dates) }
+  if reason is not none and restriction is none { @report_unfit(row, :restriction) }
+
+  // The rows of a sheet that's too long are still checked, but needn't be kept.
+  if @folders.size == max_folders { return }
+  @folders.push(Folder {
+    box: box else return,
+    number: number else return,
+    title: title else return,
+    dates: dates else return,
+    restriction,
+  })
+}
+
+fn Reader.cell(self, cells: [Text], column: Column) -> Text {
+  typed = unicode.trim(cells.get(@positions[column]) else return "")
+  unmarked = csv.unescape_formula(typed)
+
+  // No saved text begins with a space, so a download didn't add the mark in "' 49".
+  if unicode.trim(unmarked).size == unmarked.size { unmarked } else { typed }
+}
+
+fn number_in(cell: Str) -> Number? { Number.of(try cell.bytes.parse_digits(10)) }
+
+fn unless_empty(take cell: Text) -> Text? {
+  if cell.is_empty() { none } else { cell }
+}
+
+fn Reader.report_unfit(edit self, row: Int, column: Column) {
+  @problems.add(row, column.heading, match column {
+    :box | :number => "must be a whole number from 0 to 999,999"
+    :title => "must be one line of 1 to 500 bytes"
+    :dates => "must be one line of up to 100 bytes"
+    :restriction => "must be one line of up to 500 bytes"
+  })
+}
+
+fn Reader.claim_place(edit self, row: Int, box: Number, number: Number) {
+  first: Int = @first_rows.get_or_insert((box, number), row)
+  if first != row {
+    @problems.add(
+      row,
+      Column.number.heading,
+      "box {box}, folder {number} is already in row {first}",
+    )
+  }
+}
+
+fn Reader.report_stray_text(edit self, row: Int, cells: [Text]) {
+  for position, cell in cells {
+    if unicode.trim(cell).is_empty() or @positions.any((_, at) => at == position) { continue }
+    if @version is some(version) and version.position == position {
+      @problems.add(row, version.heading, "the version's column must be empty")
+    } else {
+      @problems.add(row, none, "the text in column {position + 1} has no heading")
+    }
+  }
+}

@@ -1,0 +1,92 @@
+const headings = "Box,Folder,Title,Dates,Restriction\n"
+const letters = Folder { box: 1, number: 1, title: "Letters", dates: "1901", restriction: none }
+
+fn folders_in(text: Str) -> List<Folder> {
+  :good(found) = read(text) else panic("the sheet was refused")
+  found.folders
+}
+
+// The row and the column of each problem, as in "3 Box".
+fn problems_in(bytes: [u8]) -> List<Text> {
+  :bad(problems) = read(bytes) else panic("the sheet has no problems")
+  problems.map(problem => "{problem.row} {problem.column else "null"}")
+}
+
+test "a sheet may have a byte-order mark, either line ending, spaces, and empty or short rows" {
+  lines = [
+    ` restriction ,"TITLE",,Folder,dates,BOX`,
+    "",
+    `, "Letters, maps" ,, 007 ,1901,3,,`,
+    " ,\u{a0},,",
+    "Closed,\u{a0}Wills\t,,0,,999999",
+  ]
+
+  text = each("", "\u{feff}") + each("", ",,\n") + lines.join(each("\n", "\r\n")) + each("", "\n")
+  expect folders_in(text) == [
+    Folder { box: 3, number: 7, title: "Letters, maps", dates: "1901", restriction: none },
+    Folder { box: 999_999, number: 0, title: "Wills", dates: "undated", restriction: "Closed" },
+  ]
+
+  expect folders_in(headings + "1,1,Letters") == [Folder { ..letters, dates: "undated" }]
+}
+
+test "the version may be in any column and case, or left out" {
+  expect read(headings) == :good(Sheet { folders: [], version: none })
+  expect read("VERSION 0A1B," + headings) == :good(Sheet { folders: [], version: "0a1b" })
+}
+
+test "wrong headings are problems in their row" {
+  expect problems_in("Box,Folder,Title,Dates\n1,1,Letters,1901") == ["1 Restriction"]
+  expect problems_in("Notes," + headings) == ["1 Notes"]
+  expect problems_in("\ntitle," + headings) == ["2 Title"]
+  expect problems_in("Version," + headings) == ["1 Version"]
+  expect problems_in("Version a,Version b," + headings) == ["1 Version b"]
+  expect problems_in("x".repeat(501) + "," + headings) == ["1 " + "x".repeat(500)]
+  expect problems_in("") == ["1 Box", "1 Folder", "1 Title", "1 Dates", "1 Restriction"]
+}
+
+test "text under the version or under no heading is a problem" {
+  expect problems_in("Version a,," + headings + "x,,1,1,A\n,x,1,2,A\n,,1,3,A,,,x\n , ,1,4,A,,, ")
+    == ["2 Version a", "3 null", "4 null"]
+}
+
+test "each cell has a folder's limits" {
+  (line, dates) = ("é".repeat(250), "é".repeat(50))
+  expect folders_in(headings + "1,1,{line},{dates},{line}")
+    == [Folder { ..letters, title: line, dates, restriction: line }]
+  expect problems_in(headings + "1,1,{line}x,{dates}x,{line}x")
+    == ["2 Title", "2 Dates", "2 Restriction"]
+  expect problems_in(headings + "1,1,\"a\nb\",a\tb,\"a\nb\"\n1,2")
+    == ["2 Title", "2 Dates", "2 Restriction", "3 Title"]
+
+  number = each("", "-1", "+1", "1000000", "1.0", "3a", "'3", "9".repeat(30))
+  expect problems_in(headings + "{number},{number},Letters") == ["2 Box", "2 Folder"]
+}
+
+test "a folder that's listed again is a problem in each later row, whatever else is wrong" {
+  expect problems_in(headings + "1,1,\n2,1,A\n1,01,A\n1,1,")
+    == ["2 Title", "4 Folder", "5 Folder", "5 Title"]
+}
+
+test "only the first 100 problems are given" {
+  problems = problems_in(headings + "x,x,\n".repeat(150))
+  expect problems.size == 100 and problems[99] == "35 Box"
+}
+
+test "what can't be read is a problem in the row where a spreadsheet would show it" {
+  start = headings + "\n1,1,\"Letters\n\"\n"
+  expect problems_in(start + each("1,2,\"A\n\n", "1,2,A\"B", "1,2,A\rB")) == ["4 null"]
+  expect problems_in(concat([start, "1,2,\"A\nCaf", [0xe9], "\"\n1,3,A"])) == ["4 null"]
+}
+
+test "a row may have a million cells" {
+  expect folders_in(headings + ",".repeat(999_999)).is_empty()
+  expect problems_in(headings + ",".repeat(1_000_000)) == ["2 null"]
+}
+
+test "a sheet may have 20,000 folders, and a longer one's problems come first" {
+  full = headings + List.filled_by(20_000, i => "1,{i},A\n").join("")
+  expect folders_in(full).size == 20_000
+  expect read(full + "2,1,A") is :too_many_folders
+  expect problems_in(full + "2,1,A\n2,2,A\n2,2,A") == ["20004 Folder"]
+}
