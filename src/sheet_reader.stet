@@ -147,11 +147,22 @@ fn Reader.read_folder(edit self, row: Int, cells: [Text]) {
 }
 
 fn Reader.cell(self, cells: [Text], column: Column) -> Text {
-  typed = unicode.trim(cells.get(@positions[column]) else return "")
-  unmarked = csv.unescape_formula(typed)
+  without_marks(unicode.trim(cells.get(@positions[column]) else return ""))
+}
 
-  // No saved text begins with a space, so a download didn't add the mark in "' 49".
-  if unicode.trim(unmarked).size == unmarked.size { unmarked } else { typed }
+// `csv.unescape_formula` drops any mark that its writer could add, in any column and to any text.
+// A download can't add two kinds of those, so they're kept.
+fn without_marks(cell: Str) -> Text {
+  // A cell that has a digit is marked in front, and then not after its opening quote, as "'=a is.
+  lacks_front_mark = cell.starts_with("\"") and cell.bytes.any(byte => byte.is_digit())
+  unmarked = if lacks_front_mark {
+    csv.unescape_formula("'{cell}")
+  } else {
+    csv.unescape_formula(cell)
+  }
+
+  // No saved text begins with a space, as "' 49" would without its mark.
+  if unicode.trim(unmarked).size == unmarked.size { unmarked } else { cell }
 }
 
 fn number_in(cell: Str) -> Number? { Number.of(try cell.bytes.parse_digits(10)) }

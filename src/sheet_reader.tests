@@ -90,3 +90,82 @@ test "a sheet may have 20,000 folders, and a longer one's problems come first" {
   expect read(full + "2,1,A") is :too_many_folders
   expect problems_in(full + "2,1,A\n2,2,A\n2,2,A") == ["20004 Folder"]
 }
+
+fn download(folders: [Folder]) -> Text {
+  var file = sheet.write("reed", folders)
+  "\u{feff}{file.take_text()}"
+}
+
+data Drawn { title: Title, dates: Dates, restriction: Restriction? }
+
+test "any list is read back from its download exactly" (drawn: List<Drawn>, box: Number) {
+  var folders = List<Folder>()
+  for number, Drawn { title, dates, restriction } in drawn {
+    folders.push(Folder { box, number, title, dates, restriction })
+  }
+
+  expect read(download(folders))
+    == :good(Sheet { folders, version: sheet.version_of("reed", folders) })
+}
+
+// Every line of up to five of the characters that decide where a mark or a quote goes.
+fn awkward_lines() -> List<Title> {
+  characters = ["'", "=", "-", ",", "\"", " ", "1", "a", "\u{feff}"]
+  var texts: List<Text> = [""], lines = List<Title>()
+  for _ in 0..5 {
+    texts = texts.flat_map(text => characters.map(character => text + character))
+    lines.append(texts.filter_map(text => Title.of(text)))
+  }
+
+  lines
+}
+
+fn titled(titles: [Title]) -> List<Folder> {
+  List.filled_by(titles.size, number => Folder { ..letters, number, title: titles[number] })
+}
+
+test "every awkward line is read back exactly, in any column" {
+  for lines in awkward_lines().chunks(max_folders) {
+    folders = titled(lines)
+      .map(folder => Folder { ..folder, dates: folder.title, restriction: folder.title })
+
+    expect folders_in(download(folders)) == folders
+  }
+}
+
+// Whether `marked` is `text` with any number of ' marks put in.
+fn only_adds_marks(text: Str, marked: Str) -> Bool {
+  var matched = 0
+  for byte in marked.bytes {
+    if text.get(matched) == byte { matched += 1 } else if byte != '\'' { return false }
+  }
+
+  matched == text.size
+}
+
+test "a typed line loses only marks that a download would put back" {
+  for lines in awkward_lines().chunks(max_folders) {
+    var typed = Text(headings)
+    for number, line in lines { csv.add_exact_row(edit typed, ["1", "{number}", line], ',') }
+
+    folders = folders_in(typed)
+    rows = csv.rows(download(folders), ',')
+    for at, line in lines {
+      expect only_adds_marks(folders[at].title, line) and only_adds_marks(line, rows[at + 1][2])
+    }
+  }
+}
+
+test "a ' is kept unless a download could have added it" {
+  (typed, saved) = each(
+    ("'Tis the season", "'Tis the season"),
+    ("'49", "'49"),
+    ("' 49 songs", "' 49 songs"),
+    (" 'May 1950 ", "May 1950"),
+    ("'20s songs", "20s songs"),
+    ("''20s songs", "'20s songs"),
+    ("=1+1", "=1+1"),
+  )
+
+  expect folders_in(headings + "1,1,{typed}")[0].title == saved
+}
