@@ -8,6 +8,7 @@ limits src/main.stet
   may edit ($DATA or data) including $MORE_DATA
   // Restricted folders and drafts are read only for staff.
   only src/staff may use src/state.State.all_folders, src/state.State.folder
+  only src/staff may use src/state.State.replace_list
   only src/staff may use src/state.State.all_aids, src/state.State.aid
   // The rules in src/state.stet are proved for every change.
   nobody may use saved_state.Tx.skip_proof

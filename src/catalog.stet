@@ -1,8 +1,13 @@
 // What staff enter, and the limits on it.
+import error
 import json { Json }
 import unicode
 
 pub const max_folders = 20_000  // in one finding aid
+
+pub fn list_full() -> error.Error {
+  error.conflict("a finding aid can have at most {max_folders} folders", code: "list_full")
+}
 
 // A finding aid's id is part of its public address, and names its download.
 pub type AidId = Text

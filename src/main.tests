@@ -7,7 +7,7 @@ import server/access_test { Customer }
 import server/request_search
 import server/scenarios { Reply, TestClient, anonymous, as_user, kill, power_loss, start }
 import server/two_worlds
-import ./catalog { Folder, Number, Place, Title }
+import ./catalog { Dates, Folder, Number, Place, Title }
 import ./reading { Row, correspondence }
 import ./render_cache { Rendered }
 
@@ -709,11 +709,194 @@ test "staff download every folder as a sheet, even from a draft" {
   })
 }
 
+fn put_sheet(text: Str, query: Str = "", id: Str = "reed", by: TestClient = archivist()) -> Reply {
+  by.with_header("content-type", "text/csv")
+    .call_with_bytes("PUT", "/staff/aids/{id}/folders.csv{query}", text)
+}
+
+// What an accepted upload or preview says, as in "+1 -1 ~0 lifted 4/2".
+fn outcome(reply: Reply) -> Text {
+  if reply.status() != 200 { return "{reply.status()} {reply.text_at("error")}" }
+  counts = "+{reply.int_at("added")} -{reply.int_at("removed")} ~{reply.int_at("changed")}"
+  lifted = json.decode<List<Place>>(reply.json_at("lifted"))
+  counts + lifted.map(place => " lifted {place.box}/{place.number}").join("")
+}
+
+// Changes the one place in a sheet that has this text.
+fn edited(sheet: Str, from: Str, to: Str) -> Text {
+  expect sheet.count(from) == 1
+  sheet.replace(from, to)
+}
+
+const first_sheet = """
+  Title,BOX,Folder,Restriction,Dates
+  Letters ,3,8,,1901
+  Letters,3,9,,1901
+  ,,,,
+  Letters,4,1,,1901
+  Medical files,4,2,Closed until 2050
+  """
+
+fn first_list() -> List<Folder> {
+  [letters(3, 8), letters(3, 9), letters(4, 1), Folder { ..restricted(4, 2), dates: "undated" }]
+}
+
+// Runs `scene` once "reed" has been filled from `first_sheet`, and gives it a new download.
+fn with_sheet(scene: fn(Text)) {
+  with_folders([], () => {
+    expect put_sheet(first_sheet).body == `{"added":4,"removed":0,"changed":0,"lifted":[]}`
+    scene(sheet_of())
+  })
+}
+
+fn page_lines() -> List<Text> { page_rows().map(row => "{row.title}: {row.location}") }
+
+test "a sheet with no version fills an empty list, and only once" {
+  with_sheet(_ => {
+    row = only_row()
+    expect row.count == "3" and row.location == "Box 3, folders 8–9; Box 4, folder 1"
+    expect outcome(put_sheet(first_sheet)) == "409 stale_sheet"
+    expect put_sheet(first_sheet, by: anonymous()).status() == 401
+    expect anonymous().get("/staff/aids/reed/folders.csv").status() == 401
+    expect saved_folders() == first_list()
+  })
+}
+
+test "an edited sheet replaces the list, and its preview has the same reply but saves nothing" {
+  with_sheet(sheet => {
+    retitled = edited(sheet, "3,9,Letters", "3,9,Diaries")
+    sent = edited(retitled, "3,8,Letters,1901,,", "5,1,Letters,1902")
+    ann = archivist().with_header("idempotency-key", "sheet")
+    expect outcome(put_sheet(sent, "?preview=true", by: ann)) == "+1 -1 ~1"
+    expect page_lines() == ["Letters: Box 3, folders 8–9; Box 4, folder 1"]
+
+    expect outcome(put_sheet(sent, by: ann)) == "+1 -1 ~1"
+    expect page_lines()
+      == ["Letters: Box 5, folder 1", "Diaries: Box 3, folder 9", "Letters: Box 4, folder 1"]
+  })
+}
+
+test "a sheet can't undo a colleague's restriction" {
+  with_sheet(sheet => {
+    expect change_folder(3, 8, `{"restriction":"Closed"}`, archivist("bo")).status() == 200
+    expect outcome(put_sheet(sheet, each("", "?lift=1", "?preview=true"))) == "409 stale_sheet"
+    expect shown_folders() == some([letters(3, 9), letters(4, 1)])
+  })
+}
+
+test "a sheet outlasts a new description and a restart" {
+  with_sheet(sheet => {
+    expect archivist("bo").patch("/staff/aids/reed", `{"description":"New"}`).status() == 200
+    kill()
+    start([])
+    expect outcome(put_sheet(sheet)) == "+0 -0 ~0"
+  })
+}
+
+test "another finding aid takes a sheet only without its version" {
+  with_sheet(sheet => {
+    expect add_aid("hale", is_published: false).status() == 201
+    expect outcome(put_sheet(sheet, id: "hale")) == "409 stale_sheet"
+    unversioned = sheet.lines().map(line => Text(line.cut_last(',').0)).join("\n")
+    expect outcome(put_sheet(unversioned, id: "hale")) == "+4 -0 ~0"
+
+    // The two lists are now the same.
+    expect outcome(put_sheet(sheet, id: "hale")) == "409 stale_sheet"
+  })
+}
+
+test "a restriction is lifted only if the upload says how many it lifts" {
+  (from, to, changes, total) = each(
+    ("'Closed until 2050", "", "+0 -0 ~1 lifted 4/2", "4 folders"),
+    (
+      `"4","2","Medical files","undated","'Closed until 2050",""`,
+      "",
+      "+0 -1 ~0 lifted 4/2",
+      "3 folders",
+    ),
+  )
+
+  with_sheet(sheet => {
+    expect outcome(put_sheet(sheet, "?lift=1")) == "409 lifts_restrictions"
+    sent = edited(sheet, from, to)
+    for query in ["?preview=true", "?preview=true&lift=1", "?preview=true&lift=2"] {
+      expect outcome(put_sheet(sent, query)) == changes
+    }
+
+    for query in ["", "?lift=0", "?lift=2", "?preview=false"] {
+      expect outcome(put_sheet(sent, query)) == "409 lifts_restrictions"
+    }
+
+    expect saved_folders() == first_list()
+    expect outcome(put_sheet(sent, "?lift=1")) == changes
+    expect reading.total_of_page(anonymous().get("/aids/reed").body) == total
+  })
+}
+
+// The row and the column of each problem in a sheet that's refused, as in `3 "Box"`.
+fn problems_with(sheet: Str) -> List<Text> {
+  reply = put_sheet(sheet)
+  expect outcome(reply) == "400 bad_sheet" and put_sheet(sheet, "?preview=true").body == reply.body
+  List.filled_by(Size(reply.int_at("problems.size")), i => {
+    expect not reply.text_at("problems.{i}.message").is_empty()
+    "{reply.int_at("problems.{i}.row")} {reply.json_at("problems.{i}.column")}"
+  })
+}
+
+test "a bad sheet is refused with its problems, and nothing is saved" {
+  folders: List<Folder> = each([], [restricted(9, 9)])
+  with_folders(folders, () => {
+    headings = "Box,Folder,Title,Dates,Restriction"
+    rows = "1,1,Letters,1901,\n3a,2,Letters,1901,\n\n1,3,,1901,\n1,1,Diaries,1902,\n"
+    expect problems_with("{headings}\n{rows}") == [`3 "Box"`, `5 "Title"`, `6 "Folder"`]
+    expect problems_with("Box,Folder,Title,Dates\n") == [`1 "Restriction"`]
+    expect problems_with("{headings},Notes\n") == [`1 "Notes"`]
+    expect problems_with("{headings}\n1,1,Letters,,,Torn\n") == ["2 null"]
+    expect problems_with(headings + "\n3a,1,Letters".repeat(150)).size == 100
+    expect saved_folders() == folders
+  })
+}
+
+test "an upload needs a finding aid, the type text/csv and options that can be read" {
+  with_folders([], () => {
+    expect put_sheet(each(first_sheet, "Notes"), id: "hale").status() == 404
+    expect archivist().put("/staff/aids/reed/folders.csv", first_sheet, :form).status() == 415
+    for query in ["?preview=maybe", "?preview=", "?preview", "?lift=all"] {
+      expect put_sheet(first_sheet, query).status() == 400
+    }
+
+    expect saved_folders().is_empty()
+  })
+}
+
+test "text that a spreadsheet would run or change comes back exactly" {
+  titles: List<Title> = [
+    "=1+1",
+    "'=1+1",
+    "'Tis the season",
+    "007",
+    "May 1950",
+    "a,-b",
+    `Café "Noir"`,
+  ]
+  dates: List<Dates> = ["1901-02", "March 1950", "'49"]
+  folders = List.filled_by(7, i => Folder { ..letters(1, i, titles[i]), dates: dates[i % 3] })
+  with_folders(folders, () => {
+    sheet = sheet_of()
+    cells = csv.rows(sheet, ',').flat_map(row => row)
+    expect ["'=1+1", "'007", "'May 1950", "'1901-02", "'March 1950"].all(cell => cells.has(cell))
+    expect outcome(put_sheet(sheet)) == "+0 -0 ~0" and saved_folders() == folders
+
+    expect outcome(put_sheet(sheet + "2,1,'Tis the season,1901")) == "+1 -0 ~0"
+    expect saved_folders() == folders + [letters(2, 1, "'Tis the season")]
+  })
+}
+
 test "every route but the public ones refuses a stranger" {
   with_folders([restricted(1, 1)], () => {
     public_paths = ["/", "/aids/:id", "/aids/:id/containers.csv", "/healthz"]
     routes = scenarios.served_routes().filter(((_, path)) => not public_paths.has(path))
-    expect routes.size == 10
+    expect routes.size == 11
     for (method, pattern) in routes {
       path = pattern.replace(":id", "reed").replace(":box", "1").replace(":number", "1")
       for stranger in [anonymous(), archivist("mallory")] {
@@ -768,6 +951,11 @@ fn set_up_collection(name: Str) -> Customer {
   folders = json.encode(Batch { folders: [letters(1, 1), restricted(1, 2), letters(1, 3)] })
   _ = archivist().post("/staff/aids/{name}/folders", folders)
   _ = archivist().patch("/staff/aids/{name}/boxes/1/folders/3", `{"title":"Maps"}`)
+
+  // This list is left empty, so that the search can send its sheet again.
+  _ = add_aid("{name}-2")
+  _ = put_sheet("Box,Folder,Title,Dates,Restriction\n1,1,Wills", id: "{name}-2")
+  _ = archivist().delete("/staff/aids/{name}-2/boxes/1/folders/1")
   Customer { people: [archivist("ann"), archivist("bo")] }
 }
 

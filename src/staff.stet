@@ -6,7 +6,9 @@ import server/sheets
 import server/verbs { Verbs }
 import ./catalog { Aid, AidId, Dates, Description, Folder, Number, Place, Restriction, Title }
 import ./sheet
+import ./sheet_reader { Problem }
 import ./state { database }
+import ./upload
 
 pub fn add_routes(edit router: http.Router<Text>) {
   router.read("GET /staff/aids", list_aids)
@@ -25,6 +27,11 @@ pub fn add_routes(edit router: http.Router<Text>) {
 
   router.with(http.Options { cpu: 5s }, group => {
     group.read("GET /staff/aids/:id/folders.csv", send_sheet)
+
+    // The largest list's sheet is about 45 MB.
+    group.with(http.Options { max_body: 50_000_000 }, large => {
+      large.write("PUT /staff/aids/:id/folders.csv", take_sheet)
+    })
   })
 }
 
@@ -112,8 +119,8 @@ fn add_folders(caller: Staff<Text>, request: Request, id: Str, new: NewFolders) 
   })
 }
 
-// No route replaces a whole folder or list, since an edit that began from an old copy could then
-// undo a colleague's restriction.
+// No route replaces a whole folder, since an edit that began from an old copy could then undo a
+// colleague's restriction. A sheet can replace a list because it says which copy it began from.
 fn change_folder(
   caller: Staff<Text>,
   request: Request,
@@ -148,4 +155,40 @@ fn send_sheet(_: Staff<Text>, request: Request, id: Str) -> Response {
   database.read(request, state => {
     sheets.download("{id}-folders.csv", sheet.write(id, state.all_folders(id)))
   })
+}
+
+data UploadOptions is http.Query { preview: Bool = false, lift: Int = 0 }
+data BadSheetReply is Json { error: Text, message: Text, problems: List<Problem> }
+
+fn take_sheet(
+  caller: Staff<Text>,
+  request: Request,
+  id: Str,
+  options: UploadOptions,
+  body: http.Body,
+) -> Response {
+  _ = database.read(request, state => state.aid(id))  // A 404 comes before the sheet's problems.
+  if request.media_type() != "text/csv" { fail error.new(415, "a sheet must be sent as text/csv") }
+
+  sent = match request.compute(() => sheet_reader.read(body.bytes)) {
+    :good(found) => found
+    :bad(problems) => return bad_sheet(problems)
+    :too_many_folders => fail catalog.list_full()
+  }
+
+  // A preview isn't a write, so it doesn't use up the upload's idempotency key.
+  if options.preview {
+    return database.read(request, state => {
+      http.json_of(200, upload.preview(id, state.all_folders(id), sent))
+    })
+  }
+
+  database.write(request, caller, (state, _) => {
+    http.json_of(200, state.replace_list(id, sent, options.lift))
+  })
+}
+
+fn bad_sheet(take problems: List<Problem>) -> Response {
+  message = "the sheet has problems, and nothing was saved"
+  http.json(400, json.encode(BadSheetReply { error: "bad_sheet", message, problems }))
 }

@@ -9,6 +9,8 @@ import ./catalog { Aid, AidId, Folder, Place, max_folders }
 import ./filing
 import ./folding { expand }
 import ./publication { Publication, as_shown, only_open }
+import ./sheet_reader { Sheet }
+import ./upload { Changes }
 
 // A folder's key is its finding aid's id and its position, so the rows are in the list's order.
 // Positions may have gaps, and change when folders are put in ahead of them.
@@ -229,9 +231,7 @@ pub fn State.add_folders(edit self, id: Str, new: [Folder], before: Place?) {
   }
 
   if not @aids.has(id) { fail error.not_found() }
-  if @folders.count_under(id) + new.size > max_folders {
-    fail error.conflict("a finding aid can have at most {max_folders} folders", code: "list_full")
-  }
+  if @folders.count_under(id) + new.size > max_folders { fail catalog.list_full() }
 
   start = match before {
     some(place) => error.check_field("before", @position_of(id, place), "isn't in the list")
@@ -337,6 +337,26 @@ pub fn State.remove_folder(edit self, id: Str, place: Place) {
 
   @folders.remove((id, error.found(@position_of(id, place))))
   proof after_removing(old self, self, id, index_of(was, place) else 0)
+}
+
+// Makes the sheet's folders the whole list. `lift` has to be the number of restrictions that this
+// lifts, so that a cleared column can't publish them by accident.
+pub fn State.replace_list(edit self, id: Str, sent: Sheet, lift: Int) -> Changes {
+  list = @all_folders(id)
+  changes = upload.preview(id, list, sent)
+  if lift != changes.lifted.size {
+    fail error.conflict(
+      "the sheet lifts {changes.lifted.size} restrictions, which ?lift= has to confirm",
+      code: "lifts_restrictions",
+    )
+  }
+
+  // Saving the same list again could renumber its rows, and have its pages rendered again.
+  if sent.folders == list { return changes }
+
+  _ = @folders.remove_range(:under(id))
+  @add_folders(id, sent.folders, none)
+  changes
 }
 
 fn State.position_of(self, id: Str, place: Place) -> Int? {

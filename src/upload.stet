@@ -1,0 +1,48 @@
+// What a sheet would do to a list, and whether it may.
+import error
+import json { Json }
+import ./catalog { Folder, Place }
+import ./sheet
+import ./sheet_reader { Sheet }
+
+// Folders are matched by box and number. `lifted` has the restricted ones that the sheet opens or
+// leaves out.
+pub data Changes is Json { added: Int, removed: Int, changed: Int, lifted: List<Place> }
+
+// Fails unless the sheet began as `list`, since it could then undo a colleague's change.
+pub fn preview(id: Str, list: [Folder], sent: Sheet) -> Changes {
+  match sent.version {
+    some(version) => if version != sheet.version_of(id, list) {
+      fail stale("the sheet is from another finding aid, or the list has changed since")
+    }
+    none => if not list.is_empty() {
+      fail stale("a sheet with no version is only taken by a list with no folders")
+    }
+  }
+
+  compare(list, sent.folders)
+}
+
+fn stale(take reason: error.Sentence) -> error.Error { error.conflict(reason, code: "stale_sheet") }
+
+fn compare(was: [Folder], now: [Folder]) -> Changes {
+  (in_was, in_now) = (by_place(was), by_place(now))
+  Changes {
+    added: now.count(folder => not in_was.has(place_of(folder))),
+    removed: was.count(folder => not in_now.has(place_of(folder))),
+    changed: was.count(folder => in_now.get(place_of(folder)) is some(at) and now[at] != folder),
+    lifted: was.filter_map(folder => {
+      place = place_of(folder)
+      stays_closed = in_now.get(place) is some(at) and now[at].restriction is not none
+      if folder.restriction is none or stays_closed { none } else { place }
+    }),
+  }
+}
+
+fn by_place(folders: [Folder]) -> Map<Place, Int> {
+  var indexes = Map<Place, Int>()
+  for index, folder in folders { indexes[place_of(folder)] = index }
+  indexes
+}
+
+fn place_of(folder: Folder) -> Place { Place { box: folder.box, number: folder.number } }
