@@ -892,6 +892,50 @@ test "text that a spreadsheet would run or change comes back exactly" {
   })
 }
 
+test "of two copies of a sheet that are uploaded at once, one is saved and the other is stale" {
+  with_sheet(sheet => {
+    statuses = simulate(only: [], () => tasks.map_index(2, i => {
+      sent = edited(sheet, "3,{8 + i},Letters", "3,{8 + i},Diaries")
+      outcome(put_sheet(sent, by: archivist(["ann", "bo"][i])))
+    }))
+
+    expect statuses.sorted() == ["+0 -0 ~1", "409 stale_sheet"]
+    var wanted = first_list()
+    wanted[if statuses[0] == "409 stale_sheet" { 1 } else { 0 }].title = "Diaries"
+    expect saved_folders() == wanted
+  })
+}
+
+test "an upload doesn't undo a restriction that's made at the same time" {
+  with_sheet(sheet => {
+    sent = edited(sheet, "3,9,Letters", "3,9,Diaries")
+    statuses = simulate(only: [], () => tasks.map_index(2, i => {
+      if i == 0 { return put_sheet(sent).status() }
+      change_folder(3, 8, `{"restriction":"Closed"}`, archivist("bo")).status()
+    }))
+
+    expect statuses == [200, 200] or statuses == [409, 200]
+    var wanted = first_list()
+    wanted[0].restriction = "Closed"
+    if statuses[0] == 200 { wanted[1].title = "Diaries" }
+    expect saved_folders() == wanted
+  })
+}
+
+test "whatever fails, a sheet is saved whole or not at all, and a retry gets the first reply" {
+  with_folders([letters(1, 1), letters(1, 2)], () => {
+    ann = archivist().with_header("idempotency-key", "sheet")
+    sent = edited(sheet_of(), "1,1,Letters", "2,1,Maps") + "1,1,Wills,1901"
+    whole: List<Folder> = [letters(2, 1, "Maps"), letters(1, 2), letters(1, 1, "Wills")]
+    reply = simulate(() => put_sheet(sent, by: ann))
+    saved = saved_folders()
+    expect saved == whole
+      or (saved == [letters(1, 1), letters(1, 2)] and reply.end is not :status(200))
+    expect outcome(put_sheet(sent, by: ann)) == "+1 -0 ~1"
+    expect saved_folders() == whole
+  })
+}
+
 test "every route but the public ones refuses a stranger" {
   with_folders([restricted(1, 1)], () => {
     public_paths = ["/", "/aids/:id", "/aids/:id/containers.csv", "/healthz"]
@@ -971,6 +1015,9 @@ const drawn_ids: List<Text> = ["reed", "reed-2"]
 
 data Model { exists: Bool = false, is_published: Bool = false, folders: List<Folder> = [] }
 
+// A sheet that an archivist has downloaded, with the finding aid and the list that it came from.
+data Download { id: Text, heading_row: Text, folders: List<Folder> }
+
 // Chooses one of a list's folders, whatever the list's size.
 type Pick = Int where 0 <= it < 12
 
@@ -984,11 +1031,17 @@ type Action =
   | put_ahead_with_repeat(Entries, Pick, Pick)
   | change(Pick, Change)
   | remove(Pick)
+  | upload(Upload)
   | publish_or_withdraw
   | remove_or_add_aid
   | restart(loses_power: Bool)
 
 type Change = retitle | redate | restrict_or_lift | move_to_box_3 | renumber(Pick)
+
+// An archivist uploads a new download, or else one of the earlier ones, from either finding aid.
+data Upload { earlier: Pick?, edits: SheetEdits, is_preview: Bool, miscounts_lift: Bool }
+type SheetEdit = add_rows(Entries) | change_row(Pick, Change) | delete_row(Pick) | reverse_rows
+type SheetEdits = List<SheetEdit> where it.size <= 3
 
 data Turn { is_on_second: Bool, action: Action }
 type Turns = List<Turn> where it.size <= 20
@@ -1047,8 +1100,13 @@ fn Model.change(edit self, id: Str, place: Place, change: Change) {
   }
 
   var folders = copy @folders
-  edit folder = folders[at]
-  patch = match change {
+  patch = apply(change, edit folders[at])
+  expect archivist().patch(path, patch).status() == if @accept(folders) { 200 } else { 409 }
+}
+
+// Changes the folder, and returns a patch that would do the same.
+fn apply(change: Change, edit folder: Folder) -> Text {
+  match change {
     :retitle => {
       folder.title = if folder.title == "Maps" { "Letters" } else { "Maps" }
       json.object().put("title", folder.title).finish()
@@ -1070,8 +1128,6 @@ fn Model.change(edit self, id: Str, place: Place, change: Change) {
       json.object().put("number", number).finish()
     }
   }
-
-  expect archivist().patch(path, patch).status() == if @accept(folders) { 200 } else { 409 }
 }
 
 fn Model.remove(edit self, id: Str, place: Place) {
@@ -1080,7 +1136,77 @@ fn Model.remove(edit self, id: Str, place: Place) {
   if @find(place) is some(at) { _ = @folders.remove(at) }
 }
 
-fn Model.act(edit self, id: Str, action: Action) {
+fn Model.edit_as_sheet(edit self, step: SheetEdit) {
+  match step {
+    :add_rows(entries) => @folders = @new_folders(entries) + @folders
+    :change_row(pick, change) => if @find(@place_of(pick)) is some(at) {
+      _ = apply(change, edit @folders[at])
+    }
+    :delete_row(pick) => if @find(@place_of(pick)) is some(at) { _ = @folders.remove(at) }
+    :reverse_rows => @folders.reverse()
+  }
+}
+
+// The counts and the lifted folders that a sheet's reply should have, as `outcome` writes them.
+fn Model.changes_to(self, sheet: Model) -> Text {
+  var removed = 0, changed = 0, lifted = ""
+  for folder in @folders {
+    at = sheet.find(Place { box: folder.box, number: folder.number })
+    kept = at.map(index => sheet.folders[index])
+    if kept is none { removed += 1 } else if kept != folder { changed += 1 }
+    if folder.restriction is not none and kept?.restriction is none {
+      lifted.add(" lifted {folder.box}/{folder.number}")
+    }
+  }
+
+  "+{sheet.folders.size - @folders.size + removed} -{removed} ~{changed}{lifted}"
+}
+
+// None of the model's text needs a quote or a mark.
+fn row_of(folder: Folder) -> Text {
+  "{folder.box},{folder.number},{folder.title},{folder.dates},{folder.restriction else ""}"
+}
+
+fn Model.upload(edit self, id: Str, upload: Upload, downloads: [Download]) {
+  from = if upload.earlier is some(pick) {
+    downloads[pick % downloads.size]
+  } else {
+    downloads.last_where(download => download.id == id) else panic("never downloaded")
+  }
+
+  var sheet = Model { folders: from.folders }
+  for step in upload.edits { sheet.edit_as_sheet(step) }
+  text = from.heading_row + sheet.folders.map(folder => "\n{row_of(folder)}").join("")
+
+  changes = @changes_to(sheet)
+  lift = changes.count("lifted") + if upload.miscounts_lift { 1 } else { 0 }
+  var saved = copy self
+  wanted = if not @exists {
+    "404 not_found"
+  } else if not saved.accept(sheet.folders) {
+    "400 bad_sheet"
+  } else if from.id != id or from.folders != @folders {
+    "409 stale_sheet"
+  } else if upload.miscounts_lift and not upload.is_preview {
+    "409 lifts_restrictions"
+  } else {
+    if not upload.is_preview { self = saved }
+    changes
+  }
+
+  expect outcome(put_sheet(text, "?lift={lift}&preview={upload.is_preview}", id)) == wanted
+}
+
+// Downloads the sheet, which has to have the model's folders.
+fn Model.download(self, id: Str) -> Download {
+  sheet = sheet_of(id)
+  expect csv.rows(sheet, ',')[1..].map(row => row.join(","))
+    == @folders.map(folder => row_of(folder) + ",")
+
+  Download { id, heading_row: sheet.lines()[0], folders: @folders }
+}
+
+fn Model.act(edit self, id: Str, action: Action, downloads: [Download]) {
   match action {
     :append(entries) => @add(id, @new_folders(entries), none)
     :put_ahead(entries, pick) => @add(id, @new_folders(entries), @place_of(pick))
@@ -1090,6 +1216,7 @@ fn Model.act(edit self, id: Str, action: Action) {
     }
     :change(pick, change) => @change(id, @place_of(pick), change)
     :remove(pick) => @remove(id, @place_of(pick))
+    :upload(upload) => @upload(id, upload, downloads)
     :publish_or_withdraw => {
       patch = json.object().put("is_published", not @is_published).finish()
       expect archivist().patch("/staff/aids/{id}", patch).status()
@@ -1133,17 +1260,19 @@ fn Model.check(self, id: Str) {
 // their pages and downloads in the cache. Just those of the one that it changes are rendered again.
 fn play(turns: [Turn]) {
   with_server(() => {
-    var models = [Model {}, Model {}]
+    var models = [Model {}, Model {}], downloads = List<Download>()
     for at, id in drawn_ids {
-      models[at].act(id, :remove_or_add_aid)
+      models[at].act(id, :remove_or_add_aid, [])
       models[at].add(id, List.filled_by(4, i => letters(1, i + 1)), none)
       models[at].check(id)
+      downloads.push(models[at].download(id))
     }
 
     for turn in turns {
       chosen = if turn.is_on_second { 1 } else { 0 }
       was = copy models
-      models[chosen].act(drawn_ids[chosen], turn.action)
+      models[chosen].act(drawn_ids[chosen], turn.action, downloads)
+      if models[chosen].exists { downloads.push(models[chosen].download(drawn_ids[chosen])) }
       for at, id in drawn_ids {
         before = render_count()
         models[at].check(id)
@@ -1167,4 +1296,17 @@ test "a batch of any size can go ahead of any folder, even where removals left g
   ]
 
   play(actions.map(action => Turn { is_on_second: false, action }))
+}
+
+test "a sheet is taken just when its list is as it was downloaded, even after a change is undone" {
+  upload = Upload {
+    earlier: each(0..3),
+    edits: [:delete_row(0), :change_row(0, :restrict_or_lift), :reverse_rows],
+    is_preview: false,
+    miscounts_lift: each(false, true),
+  }
+
+  toggles = List.filled(each(1, 2), Action.change(1, :restrict_or_lift))
+  actions: List<Action> = [:upload(upload), :restart(loses_power: true), :upload(upload)]
+  play((toggles + actions).map(action => Turn { is_on_second: false, action }))
 }
