@@ -1,5 +1,5 @@
 // Takes the largest container list through the built server, a kill and a crowd of readers.
-// Then it publishes the longest run, which the download has to split.
+// Then it publishes the longest run, which the download has to split, and sends the largest sheets.
 //
 // It's run in an empty folder, with the program's path in PROGRAM, a free port in PORT, and that
 // port's address in URL.
@@ -159,6 +159,60 @@ fn check_longest_run(staff: web.Client, reader: web.Client) {
   }
 }
 
+// Every field is as long as it can be, and has a mark in front and nearly every character doubled.
+fn folder_in_sheet(index: Int) -> Folder {
+  (line, dates) = ("\"".repeat(499) + "1", "\"".repeat(99) + "1")
+  Folder { box: 999_999, number: 100_000 + index, title: line, dates, restriction: line }
+}
+
+const sheet_path: Url = "/staff/aids/sheet/folders.csv"
+const headings = "Box,Folder,Title,Dates,Restriction"
+
+fn expect_upload(staff: web.Client, sheet: Str, status: Int, wanted: Str) {
+  request = web.Request { method: "PUT", body: :bytes("text/csv", sheet), timeout: 30s }
+  :response(reply) = staff.send(sheet_path, request) else panic("an upload got no reply")
+  if reply.status != status or not reply.text().contains(wanted) {
+    panic("an upload got {reply.status}, and should have got {status} with {wanted}")
+  }
+}
+
+// Returns the list as it should now be.
+fn reverse_largest_sheet(staff: web.Client) -> List<Folder> {
+  _ = staff.post("/staff/aids", :json(`{"id":"sheet","title":"Sheet"}`))
+  folders = List.filled_by(folder_count, folder_in_sheet)
+  for batch in folders.chunks(batch_size) {
+    _ = staff.post("/staff/aids/sheet/folders", :json(json.encode(Batch { folders: copy batch })))
+  }
+
+  var lines = fetch(staff, sheet_path).lines().map(line => Text(line))
+  lines[1..].reverse()
+  expect_upload(staff, lines.join("\r\n"), 200, `{"added":0,"removed":0,"changed":0,"lifted":[]}`)
+  folders.reversed()
+}
+
+fn check_refused_sheets(staff: web.Client) {
+  expect_upload(staff, fetch(staff, sheet_path) + "1,1,Letters", 409, "list_full")
+
+  // These are the costliest sheets of up to 50 MB: the most folders, cells and heading.
+  limit = 50_000_000
+  var many = Text(headings), count = 0
+  while many.size < limit - 20 {
+    many.add("\n{count % 1_000},{count / 1_000},a")
+    count += 1
+  }
+
+  expect_upload(staff, many, 409, "list_full")
+  expect_upload(staff, many + "\n0,0,a", 400, "\"row\":{count + 2},\"column\":\"Folder\"")
+  expect_upload(staff, ",".repeat(limit), 400, "bad_sheet")
+  expect_upload(staff, "{headings},Version ".pad_end(limit, 'x'), 409, "stale_sheet")
+  expect_upload(staff, " ".repeat(limit + 1), 413, "too_large")
+}
+
+fn check_sheet_list(staff: web.Client, wanted: [Folder]) {
+  saved = json.decode<Batch>(fetch(staff, "/staff/aids/sheet/folders")).folders
+  if saved != wanted { panic("the uploaded list is wrong") }
+}
+
 fn main() {
   url = settings.url("URL") else panic("URL isn't set")
   reader = web.Client { site: web.site(url) }
@@ -172,6 +226,13 @@ fn main() {
   check_reloads_after_edit(staff, reader)
   _ = staff.request("/staff/aids/big", web.Request { method: "DELETE" })
   check_longest_run(staff, reader)
+
+  reversed = reverse_largest_sheet(staff)
+  check_sheet_list(staff, reversed)
+  _ = exec.stop(server, :kill, 0s)
+  server = start()
+  check_refused_sheets(staff)
+  check_sheet_list(staff, reversed)
 
   if exec.stop(server, :term, 10s) is not :exited(0) { panic("the server didn't stop cleanly") }
 }
