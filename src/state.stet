@@ -342,6 +342,26 @@ pub fn State.remove_folder(edit self, id: Str, place: Place) {
 // Makes the sheet's folders the whole list. `lift` has to be the number of restrictions that this
 // lifts, so that a cleared column can't publish them by accident.
 pub fn State.replace_list(edit self, id: Str, sent: Sheet, lift: Int) -> Changes {
+  spec was = old @saved_list(id)
+  claim if succeeds {
+    @saved_list(id) == sent.folders and upload.began_as(sent, id, was)
+  }
+
+  claim if succeeds {
+    result.lifted == upload.lifted_places(was, sent.folders) and lift == result.lifted.size
+  }
+
+  // Unless staff asked to lift some, every folder that was hidden is still there, and restricted.
+  claim if succeeds and lift == 0 {
+    every folder in was {
+      folder.restriction is none or upload.is_closed_in(@saved_list(id), folder)
+    }
+  }
+
+  claim if succeeds {
+    @keeps_other_lists(old self, id) and identical(@aids, old @aids)
+  }
+
   list = @all_folders(id)
   changes = upload.preview(id, list, sent)
   if lift != changes.lifted.size {
@@ -355,6 +375,8 @@ pub fn State.replace_list(edit self, id: Str, sent: Sheet, lift: Int) -> Changes
   if sent.folders == list { return changes }
 
   _ = @folders.remove_range(:under(id))
+  proof other_lists_are_kept(old self, self, id)
+  proof only_one_layout(self, id, [], [])
   @add_folders(id, sent.folders, none)
   changes
 }

@@ -9,8 +9,32 @@ import ./sheet_reader { Sheet }
 // leaves out.
 pub data Changes is Json { added: Int, removed: Int, changed: Int, lifted: List<Place> }
 
+// Whether `list` has a restricted folder with this one's box and number.
+pub spec fn is_closed_in(list: [Folder], folder: Folder) -> Bool {
+  any other in list {
+    other.box == folder.box and other.number == folder.number and other.restriction is not none
+  }
+}
+
+pub spec fn lifted_places(was: [Folder], now: [Folder]) -> [Place] {
+  was
+    .filter(folder => folder.restriction is not none and not is_closed_in(now, folder))
+    .map(folder => Place { box: folder.box, number: folder.number })
+}
+
+pub spec fn began_as(sent: Sheet, id: Str, list: [Folder]) -> Bool {
+  if sent.version is some(version) {
+    version == sheet.version_of(id, list)
+  } else {
+    list.is_empty()
+  }
+}
+
 // Fails unless the sheet began as `list`, since it could then undo a colleague's change.
 pub fn preview(id: Str, list: [Folder], sent: Sheet) -> Changes {
+  claim succeeds == began_as(sent, id, list)
+  claim if succeeds { result.lifted == lifted_places(list, sent.folders) }
+
   match sent.version {
     some(version) => if version != sheet.version_of(id, list) {
       fail stale("the sheet is from another finding aid, or the list has changed since")
@@ -31,12 +55,21 @@ fn compare(was: [Folder], now: [Folder]) -> Changes {
     added: now.count(folder => not in_was.has(place_of(folder))),
     removed: was.count(folder => not in_now.has(place_of(folder))),
     changed: was.count(folder => in_now.get(place_of(folder)) is some(at) and now[at] != folder),
-    lifted: was.filter_map(folder => {
-      place = place_of(folder)
-      stays_closed = in_now.get(place) is some(at) and now[at].restriction is not none
-      if folder.restriction is none or stays_closed { none } else { place }
-    }),
+    lifted: lifted(was, now),
   }
+}
+
+fn lifted(was: [Folder], now: [Folder]) -> List<Place> {
+  claim result == lifted_places(was, now)
+
+  still_closed = Set.of(now.filter(folder => folder.restriction is not none).map(place_of))
+  prove every folder in was {
+    still_closed.has(place_of(folder)) == is_closed_in(now, folder)
+  }
+
+  was
+    .filter(folder => folder.restriction is not none and not still_closed.has(place_of(folder)))
+    .map(place_of)
 }
 
 fn by_place(folders: [Folder]) -> Map<Place, Int> {
