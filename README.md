@@ -28,7 +28,31 @@ A run that's too long for a cell in Excel is one row on the page, and several in
 
 Titles that only look the same don't fold, as when one has a zero-width space, or an é that's typed as two characters.
 
-A spreadsheet may misread dates such as "1901-02", unless the Dates column is imported as text.
+A spreadsheet may misread that download's dates, such as "1901-02", unless the Dates column is imported as text.
+
+## Keeping a list in a spreadsheet
+
+Download the whole list, with its restricted folders:
+
+    curl $staff/reed/folders.csv -H "$auth" -o reed.csv
+
+Edit it, and **save it as "CSV UTF-8"**. Leave the Version heading as it is, with nothing under it. A ' in front of a cell keeps a spreadsheet from changing it, and is dropped when the sheet comes back, so type one before dates such as 1901-02.
+
+See what the sheet would change, and then send it:
+
+    curl -T reed.csv "$staff/reed/folders.csv?preview=true" -H "$auth" -H 'Content-Type: text/csv'
+    curl -T reed.csv "$staff/reed/folders.csv" -H "$auth" -H 'Content-Type: text/csv'
+
+Its rows replace the list, in their order. Both replies count the folders that are `added`, `removed` and `changed`, and `lifted` lists the restricted ones that the sheet opens or leaves out. Download the sheet again before the next edit. A list with no folders also takes a sheet of your own, with the headings Box, Folder, Title, Dates and Restriction.
+
+| Refusal | What to do |
+|-|-|
+| 400 `bad_sheet` | Mend its `problems`, each of which has a `row`, a `column` and a `message` |
+| 409 `list_full` | Keep to 20,000 folders |
+| 409 `stale_sheet` | The folders have changed, or the sheet isn't this finding aid's. Make your edits in a new download |
+| 409 `lifts_restrictions` | Check the preview's `lifted`, and send the sheet with `?lift=N`, where N is how many it lists |
+
+A sheet may be 50 MB. The largest were tried with `STET_MEMORY=1G`.
 
 ## Routes
 
@@ -39,7 +63,7 @@ A spreadsheet may misread dates such as "1901-02", unless the Dates column is im
 | `GET /aids/ID/containers.csv` | Its list, with the columns Title, Location, Dates and Folders |
 | `GET /healthz` | Whether the server is ready |
 
-| For staff, in JSON | |
+| For staff, in JSON but for sheets | |
 |-|-|
 | `GET /staff/aids` | All finding aids, including drafts. Pass the reply's `next` as `?from=` for more |
 | `POST /staff/aids` | Adds one, with an `id`, a `title`, and optionally a `description` and `is_published` |
@@ -47,6 +71,7 @@ A spreadsheet may misread dates such as "1901-02", unless the Dates column is im
 | `GET /staff/aids/ID/folders` | Its folders in order, including restricted ones |
 | `POST /staff/aids/ID/folders` | Adds `folders` at the end, or ahead of the one in `"before": {"box": 3, "number": 8}` |
 | `PATCH`, `DELETE /staff/aids/ID/boxes/BOX/folders/NUMBER` | Changes the fields that are sent, or removes the folder |
+| `GET`, `PUT /staff/aids/ID/folders.csv` | Downloads the list as a sheet, or replaces it with one. `PUT` takes `?preview=true` and `?lift=N` |
 
 A refusal has an `error` code and a `message`. A write that repeats an `Idempotency-Key` header within a day is done only once. NOTES.md has the limits and the smaller rules.
 
@@ -60,6 +85,13 @@ The proofs take the store's word for what its tables do, and say nothing of a ca
 - Adding, changing or removing a finding aid or its folders leaves every other finding aid as it was. A finding aid's folders are removed with it, and no route can leave a folder without one.
 
 These are about the functions in src/state.stet that the routes call. That a route passes on what was sent, and that a valid new or changed folder isn't refused, are only tested.
+
+**Taking a sheet**
+- After an accepted upload, the list is exactly the folders that were read from the sheet, in their order. Every other list is as it was, and so is every finding aid's title, description and status.
+- A sheet is accepted or previewed only if its version is the code of that finding aid's current list, or it has none and the list is empty.
+- `lifted` is exactly the restricted folders that the sheet opens or leaves out, in the old list's order, and an upload is accepted only if `lift` is their number. With no `lift`, every box and folder number that was restricted still is.
+
+These begin once the sheet has been read. Writing and reading it, the three counts, that different lists get different codes, and that a good upload isn't refused, are only tested. The code is 128 bits of a SHA-256 hash.
 
 **Folding it**
 - A published finding aid's ranges expand to exactly the open folders of its saved list, with their titles and dates, each once and in the saved order. So no range joins different titles, skips a number or crosses into another box.
@@ -85,7 +117,9 @@ Only a signed-in archivist changes data, no box and folder number is listed twic
 
 - Writing the folded list as HTML and CSV. Generated lists are read back from both by separate code.
 - That no cell is too long for Excel, and that a long run is split just where NOTES.md says, in generated lists of up to 3,900 folders. The cells are measured by the tests, and haven't been opened in Excel.
-- The routes as a whole. Two finding aids are taken through drawn sequences of edits, kills and power losses. After each step, their staff lists, pages and downloads, and the front page, are compared with plain lists.
+- The routes as a whole. Two finding aids are taken through drawn sequences of edits, uploads of new and old sheets, previews, kills and power losses. After each step, their staff lists, pages and downloads, and the front page, are compared with plain lists.
+- That a downloaded sheet reads back exactly, and that a typed cell loses only marks that a download could have added. That covers generated lists, and every line of up to five awkward characters. No sheet has been through a real spreadsheet.
+- That a refused upload or a preview changes nothing, and that an upload doesn't undo another, or a restriction, that arrives at the same time.
 - That a restriction or a withdrawal shows at once, although responses are cached and compressed.
 - That an edit has only its own finding aid's page and download rendered again, and just once, however many readers ask for them.
 - That a researcher gets the same replies with or without a restricted folder or a draft, and that a wrong token is refused.
@@ -94,3 +128,4 @@ Only a signed-in archivist changes data, no box and folder number is listed twic
 - That what's just inside each limit is accepted, and what's just outside is refused.
 - A list of the largest size, on the built server, with 200 readers who reload it just after an edit.
 - A single run of that size, with the longest lines, on the built server.
+- That the largest list's sheet goes back to the built server, and that 50 MB sheets that are too long, too wide or stale are refused.

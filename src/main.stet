@@ -2,6 +2,8 @@
 //
 // staff.stet saves what archivists enter in state.stet. For public.stet, publication.stet drops the
 // restricted folders, folding.stet folds the rest, and pages.stet or download.stet writes them out.
+// sheet.stet writes a whole list for staff, sheet_reader.stet reads it back, and upload.stet says
+// what it would change.
 
 import cores
 import settings
