@@ -1,7 +1,7 @@
 # Notes
 
 ## Open questions
-- **Is a finding aid that's removed, and added again under its id, "another finding aid" to a sheet?** It's taken to be the same one. So a sheet from before the removal is accepted if the new list is exactly the one that was downloaded, as when both are empty. Telling them apart would mean saving a stamp with each finding aid.
+- **Should a sheet have a column for notes?** It's taken to stay as it is, so an upload leaves each note with its box and number. A sheet that renumbers a folder therefore drops its note, or leaves it on whichever folder takes that number, and the reply doesn't say so. A column would let a note move with its row, but the largest sheet would then be over 50 MB.
 
 ## What must always hold
 1. Expanding a page or a download gives back exactly its open folders, each with its own title and dates, in their original order.
@@ -14,7 +14,9 @@
 8. No cell of any download is longer than Excel holds, which is 32,767 characters.
 9. An upload never undoes a change made since its sheet was downloaded, even when two arrive at once.
 10. Any list that's downloaded and uploaded untouched is exactly as it was.
-11. After an accepted upload the list is exactly the sheet's folders. A refusal or a preview changes nothing.
+11. After an accepted upload the list is exactly the sheet's folders, with the notes that they had. A refusal or a preview changes nothing.
+12. Researchers get exactly the same replies whatever notes there are.
+13. Setting or clearing a note changes nothing else in the list.
 
 ## Other rules
 - A finding aid is a draft until staff publish it, and a draft gets the same 404 as one that doesn't exist. Once it's published, each edit is public at once.
@@ -22,12 +24,13 @@
 - An id is 1 to 64 lower-case letters, digits or hyphens, and can't be changed.
 - Box and folder numbers are whole numbers from 0 to 999,999, so "Box 3a" can't be entered.
 - A title or a restriction is one line of up to 500 bytes, and dates are one line of free text of up to 100. None may be empty, or begin or end with a space. A description is plain text of up to 50,000 bytes.
+- A folder's note is one line of 1 to 200 bytes, with no outer spaces. It neither hides nor opens the folder, has no effect on folding, and goes when the folder is removed.
 - Text that's sent in JSON is kept exactly as it was sent. "One line" means that it has none of ASCII's control characters.
 - A finding aid has at most 20,000 folders, and a JSON request at most 2 MB, so a long list may take several. A sheet may be 50 MB, which holds any list.
 - In JSON, a new folder has to give its `restriction`, as null if it's open. Its dates are "undated" if they're left out.
 - Any restriction hides a folder, whatever it says, until staff lift it. The gap that it leaves in the numbers looks just like a missing folder.
 - The original order is the order in which staff list the folders. They aren't sorted by number, so those that are entered out of order may not fold.
-- A folder keeps its place in the list when it's renumbered. To move it, move its row in a sheet, or remove it and add it again.
+- A folder keeps its place in the list when it's renumbered. To move it, move its row in a sheet, or remove it and add it again with its note.
 - Titles fold only if they're exactly the same, including case.
 - A gap in the numbers starts a new segment in the same row, as in "Box 3, folder 4; Box 3, folders 6–7".
 - A row whose folders all have the same dates shows the dates alone. In any other, folders that follow one another and have exactly the same dates share a line, which is their location and then the dates, as in "Box 3, folders 8–9; Box 4, folder 1: 1901". Lines are in the list's order, so dates that come back later get a new line.
@@ -40,7 +43,9 @@
 
 ### Staff's sheets
 - A sheet has a row for each folder, restricted or not, under Box, Folder, Title, Dates and Restriction. A sixth heading, over an empty column, is "Version", a space and a code.
-- The code depends on just the finding aid's id and its folders, in order. So a sheet is good again if a change is exactly undone.
+- The code depends on just the finding aid's id and its folders, in order, with their notes. So setting or clearing a note makes earlier sheets stale, and a sheet is good again if a change is exactly undone.
+- A finding aid that's removed, and added again under its id, counts as the same one. So a sheet from before the removal is accepted if the new list is exactly the one that was downloaded, as when both are empty.
+- A sheet has no notes. In an upload, each row gets the note of the folder that had its box and number, if there was one, and no note counts towards `changed`.
 - A title, dates or a restriction gets a ' in front if it could run as a formula, is "true" or "false", or has any of the digits 0 to 9 and isn't a plain number such as 1901. One also goes inside a cell where a formula could begin, as in "a,'-b".
 - An upload drops just the marks that a download could have added. So "'Tis" and "'49" keep theirs, but "'20s songs" loses it unless it's typed with two.
 - An upload is text/csv, or gets 415. It's UTF-8 with commas, may have a byte-order mark, and has lines that end in CR LF or LF. A quote inside an unquoted cell isn't CSV, and nor is a row of over a million cells, which no spreadsheet has.
