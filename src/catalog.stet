@@ -25,6 +25,10 @@ pub type Dates = Text
 // Why a folder is closed, in words for staff.
 pub type Restriction = Title
 
+// What archivists tell one another about a folder. Researchers never see it.
+pub type Note = Text
+  where it.size <= 200 and is_line(it), "must be one line of 1 to 200 bytes, with no outer spaces"
+
 // The number of a box, or of a folder in its box.
 pub type Number = Int where 0 <= it <= 999_999
 
@@ -40,6 +44,7 @@ pub data Folder {
   title: Title,
   dates: Dates,
   restriction: Restriction?,
+  note: Note? = none,
 }
 
 pub Folder is Json { writes_null = true }

@@ -7,7 +7,7 @@ import server/access_test { Customer }
 import server/request_search
 import server/scenarios { Reply, TestClient, anonymous, as_user, kill, power_loss, start }
 import server/two_worlds
-import ./catalog { Dates, Folder, Number, Place, Title }
+import ./catalog { Dates, Folder, Note, Number, Place, Title }
 import ./reading { Row, correspondence }
 import ./render_cache { Rendered }
 
@@ -358,13 +358,14 @@ test "a restriction shows at once, and lasts until it's lifted" {
 fn field_limits() -> List<(Text, List<Text>, List<Text>)> {
   numbers: (List<Text>, List<Text>) = (["0", "999999"], ["-1", "1000000", "1.5", `"3a"`, "null"])
   not_lines: List<Text> = ["", " a", "a ", "a\nb"].map(text => json.quote(text))
-  (long_dates, long_line) = ("x".repeat(100), "x".repeat(500))
+  (long_dates, long_line, long_note) = ("x".repeat(100), "x".repeat(500), "é".repeat(100))
   [
     ("box", numbers.0, numbers.1),
     ("number", numbers.0, numbers.1),
     ("title", [json.quote(long_line)], not_lines + [json.quote(long_line + "x")]),
     ("dates", [json.quote(long_dates)], not_lines + [json.quote(long_dates + "x")]),
     ("restriction", [json.quote(long_line)], not_lines + [json.quote(long_line + "x")]),
+    ("note", [`"x"`, json.quote(long_note)], not_lines + [json.quote(long_note + "x"), "5"]),
   ]
 }
 
@@ -933,6 +934,118 @@ test "whatever fails, a sheet is saved whole or not at all, and a retry gets the
       or (saved == [letters(1, 1), letters(1, 2)] and reply.end is not :status(200))
     expect outcome(put_sheet(sent, by: ann)) == "+1 -0 ~1"
     expect saved_folders() == whole
+  })
+}
+
+const torn: Note = "Torn, so fetch it on a board"
+
+// Runs `scene` once "reed" has the folders of `first_list`, of which the first and last have notes.
+fn with_notes(scene: fn()) {
+  with_folders([], () => {
+    body = """
+      \{"folders": [
+        \{"box": 3, "number": 8, "title": "Letters", "dates": "1901", "restriction": null,
+          "note": "{torn}"},
+        \{"box": 3, "number": 9, "title": "Letters", "dates": "1901", "restriction": null},
+        \{"box": 4, "number": 1, "title": "Letters", "dates": "1901", "restriction": null,
+          "note": null},
+        \{"box": 4, "number": 2, "title": "Medical files", "restriction": "Closed until 2050",
+          "note": "Ask the donor"}]}
+      """
+
+    expect archivist().post("/staff/aids/reed/folders", body).status() == 201
+    scene()
+  })
+}
+
+// Each folder's place and note, as in "3/8 Torn" or "3/9 null". It fails if `note` is left out.
+fn saved_notes() -> List<Text> {
+  list = archivist().get("/staff/aids/reed/folders")
+  List.filled_by(Size(list.int_at("folders.size")), i => {
+    note = json.decode<Text?>(list.json_at("folders.{i}.note"))
+    "{list.int_at("folders.{i}.box")}/{list.int_at("folders.{i}.number")} {note else "null"}"
+  })
+}
+
+fn set_note(box: Int, number: Int, note: Str, by: TestClient = archivist()) -> Reply {
+  change_folder(box, number, json.object().put("note", note).finish(), by)
+}
+
+test "staff see the notes of open and restricted folders, and researchers don't" {
+  with_notes(() => {
+    expect saved_notes() == ["3/8 {torn}", "3/9 null", "4/1 null", "4/2 Ask the donor"]
+    row = only_row()
+    expect row.count == "3" and row.location == "Box 3, folders 8–9; Box 4, folder 1"
+    expect not shows_in_both("Torn") and not shows_in_both("donor")
+  })
+}
+
+test "setting a note changes nothing else, and a reload still gets 304" {
+  with_notes(() => {
+    path = each("/aids/reed", "/aids/reed/containers.csv")
+    first = anonymous().get(path)
+    var wanted = saved_folders()
+    wanted[1].note = "With the conservator"
+
+    reply = set_note(3, 9, "With the conservator")
+    expect reply.status() == 200 and json.decode<Folder>(reply.body) == wanted[1]
+    expect anonymous().get(path).bytes() == first.bytes()
+    expect anonymous().with_header("if-none-match", first.header("etag")).get(path).status() == 304
+    expect set_note(3, 9, "Lost", by: anonymous()).status() == 401
+    expect saved_folders() == wanted
+  })
+}
+
+test "a folder keeps its note through other changes, even to its box or number" {
+  with_notes(() => {
+    expect set_note(3, 9, "With the conservator").status() == 200
+    expect change_folder(3, 9, `{"number":10}`).text_at("note") == "With the conservator"
+    expect only_row().location == "Box 3, folder 8; Box 3, folder 10; Box 4, folder 1"
+
+    patch = `{"box":5,"title":"Maps","dates":"1902","restriction":"Closed"}`
+    expect change_folder(3, 10, patch).text_at("note") == "With the conservator"
+    expect saved_notes()[1] == "5/10 With the conservator"
+  })
+}
+
+test "clearing a note leaves its folder restricted" {
+  with_notes(() => {
+    reply = change_folder(4, 2, `{"note":null}`)
+    expect reply.json_at("note") == "null" and reply.text_at("restriction") == "Closed until 2050"
+    expect saved_folders()[3] == first_list()[3]
+    expect reading.total_of_page(anonymous().get("/aids/reed").body) == "3 folders"
+  })
+}
+
+test "a bad note is refused, and nothing in its request is saved" {
+  with_notes(() => {
+    expect set_note(4, 1, "é".repeat(100)).text_at("note") == "é".repeat(100)
+    before = saved_folders()
+    for note in ["x".repeat(201), "", " Torn", "a\nb"].map(text => json.quote(text)) + ["5"] {
+      refusal = change_folder(4, 1, "\{\"title\":\"Maps\",\"note\":{note}}")
+      expect refusal.status() == 400 and refusal.text_at("field") == "note"
+    }
+
+    batch = json.encode(Batch { folders: [letters(5, 1), Folder { ..letters(5, 2), note: torn }] })
+    expect archivist().post("/staff/aids/reed/folders", edited(batch, torn, "")).status() == 400
+    expect saved_folders() == before
+  })
+}
+
+test "a note goes with its folder, and the others outlast a restart" {
+  with_notes(() => {
+    expect set_note(3, 9, "With the conservator").status() == 200
+    expect change_folder(3, 9, `{"number":10}`).status() == 200
+    expect change_folder(4, 2, `{"note":null}`).status() == 200
+    expect set_note(4, 1, "é".repeat(100)).status() == 200
+
+    expect archivist().delete("/staff/aids/reed/boxes/3/folders/8").status() == 204
+    again = `{"folders":[{"box":3,"number":8,"title":"Letters","restriction":null}]}`
+    expect archivist().post("/staff/aids/reed/folders", again).status() == 201
+    kill()
+    start([])
+    expect saved_notes()
+      == ["3/10 With the conservator", "4/1 {"é".repeat(100)}", "4/2 null", "3/8 null"]
   })
 }
 

@@ -19,8 +19,12 @@ pub fn version_of(id: Str, folders: [Folder]) -> Text {
   hash.add(id)
 
   // No field can have a tab or a line break, and no restriction is empty.
-  for Folder { box, number, title, dates, restriction } in folders {
+  for Folder { box, number, title, dates, restriction, note } in folders {
     hash.add("\n{box}\t{number}\t{title}\t{dates}\t{restriction else ""}")
+
+    // A sheet doesn't show a note, but could remove its folder and so undo a colleague's change.
+    // Having no note adds nothing, so that sheets from before there were notes are still good.
+    if note is some(text) { hash.add("\t{text}") }
   }
 
   codec.hex(hash.digest()[..16])
@@ -31,7 +35,7 @@ pub fn write(id: Str, folders: [Folder]) -> csv.Writer {
   var sheet = csv.Writer.for_people(',', [:general, :general, :codes, :codes, :codes, :general])
   for column in Column.all { sheet.write_cell(column.heading) }
   sheet.write_cell("Version {version_of(id, folders)}")
-  for Folder { box, number, title, dates, restriction } in folders {
+  for Folder { box, number, title, dates, restriction, note: _ } in folders {
     sheet.write_row(["{box}", "{number}", title, dates, restriction else "", ""])
   }
 

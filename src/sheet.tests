@@ -26,6 +26,11 @@ test "lists that differ in any way have different versions" {
     [Folder { ..letters, dates: "190", restriction: "1" }],
     [Folder { ..letters, restriction: "Closed" }],
     [Folder { ..letters, restriction: "Closed until 2050" }],
+    [Folder { ..letters, note: "Closed" }],
+    [Folder { ..letters, note: "Torn" }],
+    [Folder { ..letters, restriction: "Closed", note: "until 2050" }],
+    [Folder { ..letters, note: "Torn" }, second],
+    [letters, Folder { ..second, note: "Torn" }],
   ]
 
   versions = lists.flat_map(list => [version_of("reed", list), version_of("reed1", list)])

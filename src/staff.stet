@@ -4,7 +4,7 @@ import json { Json }
 import server/http { Created, Reply, Request, Response, Staff }
 import server/sheets
 import server/verbs { Verbs }
-import ./catalog { Aid, AidId, Dates, Description, Folder, Number, Place, Restriction, Title }
+import ./catalog { Aid, AidId, Dates, Description, Folder, Note, Number, Place, Restriction, Title }
 import ./sheet
 import ./sheet_reader { Problem }
 import ./state { database }
@@ -101,6 +101,7 @@ data NewFolder {
   title: Title,
   dates: Dates = "undated",
   restriction: Restriction??,
+  note: Note? = none,
 }
 
 data NewFolders is Json { folders: List<NewFolder>, before: Place? }
@@ -108,10 +109,10 @@ data AddedReply is Json { added: Int }
 
 fn add_folders(caller: Staff<Text>, request: Request, id: Str, new: NewFolders) -> Response {
   var folders = List<Folder>()
-  for index, NewFolder { box, number, title, dates, restriction: sent } in new.folders {
+  for index, NewFolder { box, number, title, dates, restriction: sent, note } in new.folders {
     field = "folders[{index}].restriction"
     restriction = error.check_field(field, sent, "is needed, and is null for an open folder")
-    folders.push(Folder { box, number, title, dates, restriction })
+    folders.push(Folder { box, number, title, dates, restriction, note })
   }
 
   database.write(request, caller, (state, _) => {
