@@ -1049,6 +1049,68 @@ test "a note goes with its folder, and the others outlast a restart" {
   })
 }
 
+test "a sheet has no notes, and one that's uploaded untouched keeps them" {
+  with_notes(() => {
+    (sheet, before) = (sheet_of(), saved_folders())
+    expect not sheet.contains("Torn") and not sheet.contains("donor")
+    expect outcome(put_sheet(sheet, each("", "?preview=true"))) == "+0 -0 ~0"
+    expect saved_folders() == before
+  })
+}
+
+test "a note stays with its box and number when a sheet moves, changes or opens that row" {
+  with_notes(() => {
+    sent = sheet_of().lines()[0] + "\n4,2,Wills\n5,8,Maps\n3,9,Letters,1901\n3,8,Letters,1901"
+    for query in ["?preview=true", "?lift=1"] {
+      expect outcome(put_sheet(sent, query)) == "+1 -1 ~1 lifted 4/2"
+    }
+
+    expect saved_notes() == ["4/2 Ask the donor", "5/8 null", "3/9 null", "3/8 {torn}"]
+  })
+}
+
+test "a folder that a sheet leaves out or renumbers loses its note for good" {
+  with_notes(() => {
+    sent = edited(sheet_of(), "3,8,Letters,1901,,", each("", "3,7,Letters,1901"))
+    expect put_sheet(sent).int_at("removed") == 1
+    expect put_sheet(sheet_of() + "3,8,Letters,1901").int_at("added") == 1
+    expect saved_notes().filter(line => not line.ends_with(" null")) == ["4/2 Ask the donor"]
+  })
+}
+
+test "a sheet is stale once a colleague has set, reworded or cleared a note" {
+  with_notes(() => {
+    sheet = sheet_of()
+    (number, patch) = each((9, `{"note":"Lost"}`), (8, `{"note":"Lost"}`), (8, `{"note":null}`))
+    expect change_folder(3, number, patch, archivist("bo")).status() == 200
+    before = saved_folders()
+    for sent in [sheet, edited(sheet, "3,{number},Letters,1901,,", "")] {
+      expect outcome(put_sheet(sent)) == "409 stale_sheet"
+    }
+
+    expect saved_folders() == before
+  })
+}
+
+test "an upload doesn't undo a note that's set at the same time" {
+  with_notes(() => {
+    sent = edited(sheet_of(), "3,8,Letters", "3,8,Diaries")
+    var wanted = saved_folders()
+    statuses = simulate(only: [], () => tasks.map_index(2, i => {
+      if i == 0 {
+        put_sheet(sent).status()
+      } else {
+        set_note(3, 8, "Lost", archivist("bo")).status()
+      }
+    }))
+
+    expect statuses == [200, 200] or statuses == [409, 200]
+    wanted[0].note = "Lost"
+    if statuses[0] == 200 { wanted[0].title = "Diaries" }
+    expect saved_folders() == wanted
+  })
+}
+
 test "every route but the public ones refuses a stranger" {
   with_folders([restricted(1, 1)], () => {
     public_paths = ["/", "/aids/:id", "/aids/:id/containers.csv", "/healthz"]

@@ -339,8 +339,8 @@ pub fn State.remove_folder(edit self, id: Str, place: Place) {
   proof after_removing(old self, self, id, index_of(was, place) else 0)
 }
 
-// Makes the sheet's folders the whole list. `lift` has to be the number of restrictions that this
-// lifts, so that a cleared column can't publish them by accident.
+// Makes the sheet's folders the whole list, with the notes that they had. `lift` has to be the
+// number of restrictions that this lifts, so that a cleared column can't publish them by accident.
 pub fn State.replace_list(edit self, id: Str, sent: Sheet, lift: Int) -> Changes {
   spec was = old @saved_list(id)
   claim if succeeds {
@@ -371,13 +371,15 @@ pub fn State.replace_list(edit self, id: Str, sent: Sheet, lift: Int) -> Changes
     )
   }
 
+  folders = upload.with_notes_from(list, sent.folders)
+
   // Saving the same list again could renumber its rows, and have its pages rendered again.
-  if sent.folders == list { return changes }
+  if folders == list { return changes }
 
   _ = @folders.remove_range(:under(id))
   proof other_lists_are_kept(old self, self, id)
   proof only_one_layout(self, id, [], [])
-  @add_folders(id, sent.folders, none)
+  @add_folders(id, folders, none)
   changes
 }
 

@@ -44,7 +44,16 @@ pub fn preview(id: Str, list: [Folder], sent: Sheet) -> Changes {
     }
   }
 
-  compare(list, sent.folders)
+  compare(list, with_notes_from(list, sent.folders))
+}
+
+// A sheet has no notes, so each of its rows gets the one that's at its box and number in `list`.
+pub fn with_notes_from(list: [Folder], rows: [Folder]) -> List<Folder> {
+  indexes = by_place(list)
+  rows.map(row => Folder {
+    ..row,
+    note: if indexes.get(place_of(row)) is some(at) { list[at].note } else { none },
+  })
 }
 
 fn stale(take reason: error.Sentence) -> error.Error { error.conflict(reason, code: "stale_sheet") }
