@@ -1194,6 +1194,19 @@ test "a researcher who saw a folder can't tell whether it was then restricted or
   })
 }
 
+test "a researcher can't tell that a note was set, reworded or cleared" {
+  (set, clear) = (`{"note":"Lost"}`, `{"note":null}`)
+  (box, number, patch) = each((3, 9, set), (3, 8, set), (4, 2, set), (3, 8, clear), (4, 2, clear))
+  two_worlds.run(with_notes, worlds => {
+    expect shows_in_both("Letters")
+    _ = worlds.secretly(owner: archivist(), outsiders: [anonymous()], () => {
+      change_folder(box, number, patch)
+    })
+
+    worlds.also_get(["/aids/reed", "/aids/reed/containers.csv"])
+  })
+}
+
 test "a researcher can't tell that there's a draft" {
   two_worlds.run(with_server, worlds => {
     _ = worlds.secretly(owner: archivist(), outsiders: [anonymous()], () => {
@@ -1208,7 +1221,7 @@ fn set_up_collection(name: Str) -> Customer {
   _ = add_aid(name)
   folders = json.encode(Batch { folders: [letters(1, 1), restricted(1, 2), letters(1, 3)] })
   _ = archivist().post("/staff/aids/{name}/folders", folders)
-  _ = archivist().patch("/staff/aids/{name}/boxes/1/folders/3", `{"title":"Maps"}`)
+  _ = archivist().patch("/staff/aids/{name}/boxes/1/folders/3", `{"title":"Maps","note":"Torn"}`)
 
   // This list is left empty, so that the search can send its sheet again.
   _ = add_aid("{name}-2")
@@ -1236,7 +1249,7 @@ data Download { id: Text, heading_row: Text, folders: List<Folder> }
 type Pick = Int where 0 <= it < 12
 
 // A folder to add, which gets the first free number in its box.
-data Entry { is_in_box_2: Bool, is_maps: Bool, is_later: Bool, is_restricted: Bool }
+data Entry { is_in_box_2: Bool, is_maps: Bool, is_later: Bool, is_restricted: Bool, has_note: Bool }
 type Entries = List<Entry> where it.size <= 5
 
 type Action =
@@ -1250,7 +1263,14 @@ type Action =
   | remove_or_add_aid
   | restart(loses_power: Bool)
 
-type Change = retitle | redate | restrict_or_lift | move_to_box_3 | renumber(Pick)
+type Change =
+  | retitle
+  | redate
+  | restrict_or_lift
+  | reword_note
+  | clear_note
+  | move_to_box_3
+  | renumber(Pick)
 
 // An archivist uploads a new download, or else one of the earlier ones, from either finding aid.
 data Upload { earlier: Pick?, edits: SheetEdits, is_preview: Bool, miscounts_lift: Bool }
@@ -1281,6 +1301,7 @@ fn Model.new_folders(self, entries: [Entry]) -> List<Folder> {
       title: if entry.is_maps { "Maps" } else { "Letters" },
       dates: if entry.is_later { "1902" } else { "1901" },
       restriction: if entry.is_restricted { "Closed" } else { none },
+      note: if entry.has_note { Note("Came as {place.box}/{place.number}") } else { none },
     })
   }
 
@@ -1332,6 +1353,15 @@ fn apply(change: Change, edit folder: Folder) -> Text {
     :restrict_or_lift => {
       folder.restriction = if folder.restriction is none { "Closed" } else { none }
       if folder.restriction is none { `{"restriction":null}` } else { `{"restriction":"Closed"}` }
+    }
+    :reword_note => {
+      note: Note = if folder.note == "Torn" { "Lost" } else { "Torn" }
+      folder.note = note
+      json.object().put("note", note).finish()
+    }
+    :clear_note => {
+      folder.note = none
+      `{"note":null}`
     }
     :move_to_box_3 => {
       folder.box = 3
@@ -1391,6 +1421,14 @@ fn Model.upload(edit self, id: Str, upload: Upload, downloads: [Download]) {
   var sheet = Model { folders: from.folders }
   for step in upload.edits { sheet.edit_as_sheet(step) }
   text = from.heading_row + sheet.folders.map(folder => "\n{row_of(folder)}").join("")
+
+  // The text has no notes, so each row ends up with the one that the list has at its place.
+  for edit row in sheet.folders {
+    row.note = none
+    for folder in @folders {
+      if folder.box == row.box and folder.number == row.number { row.note = folder.note }
+    }
+  }
 
   changes = @changes_to(sheet)
   lift = changes.count("lifted") + if upload.miscounts_lift { 1 } else { 0 }
@@ -1464,20 +1502,24 @@ fn Model.check(self, id: Str) {
     return
   }
 
-  open = @folders.filter(folder => folder.restriction is none)
+  open = @folders
+    .filter(folder => folder.restriction is none)
+    .map(folder => Folder { ..folder, note: none })
   expect reading.expanded(reading.rows_of_page(page.body)) == open
   expect reading.expanded(reading.rows_of_download(file.body)) == open
   expect reading.total_of_page(page.body) == open.size.with_noun("folder", "folders")
 }
 
-// Both finding aids begin with four folders. Both are read after each turn, so every edit finds
-// their pages and downloads in the cache. Just those of the one that it changes are rendered again.
+// Both finding aids begin with four folders, of which one has a note. Both are read after each
+// turn, so every edit finds their pages and downloads in the cache. Just those of the one that it
+// changes are rendered again.
 fn play(turns: [Turn]) {
   with_server(() => {
     var models = [Model {}, Model {}], downloads = List<Download>()
     for at, id in drawn_ids {
       models[at].act(id, :remove_or_add_aid, [])
       models[at].add(id, List.filled_by(4, i => letters(1, i + 1)), none)
+      models[at].change(id, Place { box: 1, number: 3 }, :reword_note)
       models[at].check(id)
       downloads.push(models[at].download(id))
     }
@@ -1500,7 +1542,14 @@ fn play(turns: [Turn]) {
 test "the server agrees with plain lists, through edits and restarts" (turns: Turns) { play(turns) }
 
 test "a batch of any size can go ahead of any folder, even where removals left gaps" {
-  maps = Entry { is_in_box_2: true, is_maps: true, is_later: false, is_restricted: false }
+  maps = Entry {
+    is_in_box_2: true,
+    is_maps: true,
+    is_later: false,
+    is_restricted: false,
+    has_note: true,
+  }
+
   (size, pick) = (each(0, 1, 3, 5), each(0..3))
   actions: List<Action> = [
     :put_ahead(List.filled(size, maps), pick),
@@ -1520,7 +1569,8 @@ test "a sheet is taken just when its list is as it was downloaded, even after a 
     miscounts_lift: each(false, true),
   }
 
-  toggles = List.filled(each(1, 2), Action.change(1, :restrict_or_lift))
+  toggle = each(Action.change(1, :restrict_or_lift), Action.change(2, :reword_note))
+  toggles = List.filled(each(1, 2), toggle)
   actions: List<Action> = [:upload(upload), :restart(loses_power: true), :upload(upload)]
   play((toggles + actions).map(action => Turn { is_on_second: false, action }))
 }
