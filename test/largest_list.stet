@@ -15,11 +15,13 @@ const folder_count = 20_000
 const batch_size = 500
 const reader_count = 200
 
-data Folder { box: Int, number: Int, title: Text, dates: Text, restriction: Text? }
+data Folder { box: Int, number: Int, title: Text, dates: Text, restriction: Text?, note: Text? }
 Folder is Json { writes_null = true }
 
 data Place { box: Int, number: Int }
 data Batch is Json { folders: List<Folder>, before: Place? = none }
+
+fn longest_note(index: Int) -> Text { "\"".repeat(195) + index.zero_pad(5) }
 
 // Each field is as long as it can be, and is mostly of the character whose escape is longest. Only
 // the last folder is restricted.
@@ -30,6 +32,7 @@ fn folder_at(index: Int) -> Folder {
     title: "\"".repeat(495) + index.zero_pad(5),
     dates: "\"".repeat(100),
     restriction: if index == folder_count - 1 { "\"".repeat(500) } else { none },
+    note: longest_note(index),
   }
 }
 
@@ -104,7 +107,7 @@ fn check_lists(staff: web.Client, reader: web.Client) {
   if rows[1..] != wanted { panic("the download is wrong") }
 }
 
-// The edit is to the restricted folder, so the copy that each reader has is still right.
+// The edits are to the restricted folder and to a note, so each reader's copy is still right.
 fn check_reloads_after_edit(staff: web.Client, reader: web.Client) {
   seen = reader.request("/aids/big", web.Request { method: "HEAD" })
   etag = seen.header("etag") else panic("the page has no etag")
@@ -112,6 +115,8 @@ fn check_reloads_after_edit(staff: web.Client, reader: web.Client) {
   Folder { box, number, .. } = folder_at(folder_count - 1)
   patch = web.Request { method: "PATCH", body: :json(`{"restriction":"Closed"}`) }
   _ = staff.request("/staff/aids/big/boxes/{box}/folders/{number}", patch)
+  note = web.Request { method: "PATCH", body: :json(`{"note":"Torn"}`) }
+  _ = staff.request("/staff/aids/big/boxes/1/folders/1", note)
 
   reload = web.Request { headers: [("if-none-match", etag)] }
   replies = tasks.map_index(reader_count, _ => reader.send("/aids/big", reload))
@@ -129,6 +134,7 @@ fn folder_in_run(index: Int) -> Folder {
     title: "\"".repeat(500),
     dates: pairs[index % 2].repeat(50),
     restriction: none,
+    note: longest_note(index),
   }
 }
 
@@ -162,7 +168,14 @@ fn check_longest_run(staff: web.Client, reader: web.Client) {
 // Every field is as long as it can be, and has a mark in front and nearly every character doubled.
 fn folder_in_sheet(index: Int) -> Folder {
   (line, dates) = ("\"".repeat(499) + "1", "\"".repeat(99) + "1")
-  Folder { box: 999_999, number: 100_000 + index, title: line, dates, restriction: line }
+  Folder {
+    box: 999_999,
+    number: 100_000 + index,
+    title: line,
+    dates,
+    restriction: line,
+    note: longest_note(index),
+  }
 }
 
 const sheet_path: Url = "/staff/aids/sheet/folders.csv"
@@ -176,7 +189,7 @@ fn expect_upload(staff: web.Client, sheet: Str, status: Int, wanted: Str) {
   }
 }
 
-// Returns the list as it should now be.
+// Returns the list as it should now be, with each note still on its folder.
 fn reverse_largest_sheet(staff: web.Client) -> List<Folder> {
   _ = staff.post("/staff/aids", :json(`{"id":"sheet","title":"Sheet"}`))
   folders = List.filled_by(folder_count, folder_in_sheet)
