@@ -49,6 +49,10 @@ pub data Folder {
 
 pub Folder is Json { writes_null = true }
 
+pub spec fn without_notes(folders: [Folder]) -> [Folder] {
+  folders.map(folder => Folder { ..folder, note: none })
+}
+
 // Outer spaces are refused because they'd keep titles that look the same from being folded.
 fn is_line(text: Str) -> Bool {
   not text.is_empty()

@@ -9,6 +9,7 @@ import server/saved_state
 import server/sheets
 import server/slots
 import server/verbs { Verbs }
+import ./catalog { without_notes }
 import ./download
 import ./pages
 import ./publication { Publication, only_open }
@@ -82,6 +83,17 @@ pub proof fn hidden_data_changes_no_response(one: State, other: State, id: Str, 
   require one.published_aid(id) == other.published_aid(id)
   require only_open(one.saved_list(id)) == only_open(other.saved_list(id))
   claim identical(response_from(one, id, form), response_from(other, id, form))
+}
+
+// Nor does it say anything of notes, whether they're on open folders or restricted ones.
+pub proof fn notes_change_no_response(one: State, other: State, id: Str, form: Form) {
+  require one.published_aid(id) == other.published_aid(id)
+  require without_notes(one.saved_list(id)) == without_notes(other.saved_list(id))
+  claim identical(response_from(one, id, form), response_from(other, id, form))
+
+  if one.published_aid(id) is some(aid) and one.saved_list(id).size <= Size.max_items() {
+    publication.notes_leave_no_trace(aid, one.saved_list(id), other.saved_list(id))
+  }
 }
 
 // Also returns the size of the plain body.

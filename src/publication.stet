@@ -1,5 +1,5 @@
 // What the public may see of a finding aid. Pages and downloads are made from this alone.
-import ./catalog { Aid, Description, Folder, Title }
+import ./catalog { Aid, Description, Folder, Title, without_notes }
 import ./folding { Expanded, Listed, Run, expand }
 
 pub type Publication {
@@ -55,4 +55,22 @@ fn listed_folders(folders: [Folder]) -> List<Listed> {
 pub proof fn restricted_folders_leave_no_trace(aid: Aid, one: List<Folder>, other: List<Folder>) {
   require only_open(one) == only_open(other)
   claim identical(of(aid, one), of(aid, other))
+}
+
+// So are two lists that differ only in their notes.
+pub proof fn notes_leave_no_trace(aid: Aid, one: List<Folder>, other: List<Folder>) {
+  require without_notes(one) == without_notes(other)
+  claim identical(of(aid, one), of(aid, other))
+
+  listed_without_notes(one)
+  listed_without_notes(other)
+}
+
+proof fn listed_without_notes(folders: List<Folder>) {
+  claim listed_folders(folders) == only_open(without_notes(folders)).map(folder => Listed {
+    box: folder.box,
+    number: folder.number,
+    title: folder.title,
+    dates: folder.dates,
+  })
 }

@@ -5,7 +5,7 @@ part proofs/state
 import error
 import server/saved_state { Tx }
 import server/store
-import ./catalog { Aid, AidId, Folder, Place, max_folders }
+import ./catalog { Aid, AidId, Folder, Place, max_folders, without_notes }
 import ./filing
 import ./folding { expand }
 import ./publication { Publication, as_shown, only_open }
@@ -344,7 +344,16 @@ pub fn State.remove_folder(edit self, id: Str, place: Place) {
 pub fn State.replace_list(edit self, id: Str, sent: Sheet, lift: Int) -> Changes {
   spec was = old @saved_list(id)
   claim if succeeds {
-    @saved_list(id) == sent.folders and upload.began_as(sent, id, was)
+    without_notes(@saved_list(id)) == without_notes(sent.folders) and upload.began_as(sent, id, was)
+  }
+
+  claim if succeeds {
+    every folder in @saved_list(id) { upload.has_note_from(was, folder) }
+  }
+
+  // A sheet that nobody has edited loses nothing, although it has no notes.
+  claim if succeeds and upload.has_no_repeats(was) and sent.folders == without_notes(was) {
+    @saved_list(id) == was
   }
 
   claim if succeeds {

@@ -1,7 +1,7 @@
 // What a sheet would do to a list, and whether it may.
 import error
 import json { Json }
-import ./catalog { Folder, Place }
+import ./catalog { Folder, Place, without_notes }
 import ./sheet
 import ./sheet_reader { Sheet }
 
@@ -20,6 +20,28 @@ pub spec fn lifted_places(was: [Folder], now: [Folder]) -> [Place] {
   was
     .filter(folder => folder.restriction is not none and not is_closed_in(now, folder))
     .map(folder => Place { box: folder.box, number: folder.number })
+}
+
+spec fn is_same_place(one: Folder, other: Folder) -> Bool {
+  one.box == other.box and one.number == other.number
+}
+
+// Whether this folder has the note that `was` has at its box and number, or none if it's new.
+pub spec fn has_note_from(was: [Folder], folder: Folder) -> Bool {
+  if was.any(earlier => is_same_place(earlier, folder)) {
+    any earlier in was {
+      is_same_place(earlier, folder) and earlier.note == folder.note
+    }
+  } else {
+    folder.note is none
+  }
+}
+
+// The table's unique index checks this at each change.
+pub spec fn has_no_repeats(list: [Folder]) -> Bool {
+  every j in 0..list.size {
+    every i in 0..j { not is_same_place(list[i], list[j]) }
+  }
 }
 
 pub spec fn began_as(sent: Sheet, id: Str, list: [Folder]) -> Bool {
@@ -44,11 +66,23 @@ pub fn preview(id: Str, list: [Folder], sent: Sheet) -> Changes {
     }
   }
 
-  compare(list, with_notes_from(list, sent.folders))
+  folders = with_notes_from(list, sent.folders)
+  prove every i in 0..folders.size { without_notes(folders)[i] == without_notes(sent.folders)[i] }
+  prove every folder in list {
+    is_closed_in(folders, folder) == is_closed_in(sent.folders, folder)
+  }
+
+  compare(list, folders)
 }
 
 // A sheet has no notes, so each of its rows gets the one that's at its box and number in `list`.
 pub fn with_notes_from(list: [Folder], rows: [Folder]) -> List<Folder> {
+  claim without_notes(result) == without_notes(rows)
+  claim every folder in result { has_note_from(list, folder) }
+
+  // A sheet that nobody has edited loses nothing.
+  claim if has_no_repeats(list) and rows == without_notes(list) { result == list }
+
   indexes = by_place(list)
   rows.map(row => Folder {
     ..row,
