@@ -63,7 +63,7 @@ pub proof fn notes_leave_no_trace(aid: Aid, one: List<Folder>, other: List<Folde
   claim identical(of(aid, one), of(aid, other))
 
   listed_without_notes(one)
-  listed_without_notes(other)
+  listed_without_notes(other)  // So `fold` is given the same folders for both.
 }
 
 proof fn listed_without_notes(folders: List<Folder>) {
