@@ -30,6 +30,14 @@ Titles that only look the same don't fold, as when one has a zero-width space, o
 
 A spreadsheet may misread that download's dates, such as "1901-02", unless the Dates column is imported as text.
 
+## Notes for staff
+
+Any folder may have a `note`, which is one line of up to 200 bytes that researchers never see. Send it with a new folder, or set it later:
+
+    curl -X PATCH $staff/reed/boxes/3/folders/8 -H "$auth" --json '{"note": "Torn, so fetch it on a board"}'
+
+It's in that reply, and in `GET /staff/aids/reed/folders`. Send `{"note": null}` to clear it.
+
 ## Keeping a list in a spreadsheet
 
 Download the whole list, with its restricted folders:
@@ -45,11 +53,13 @@ See what the sheet would change, and then send it:
 
 Its rows replace the list, in their order. Both replies count the folders that are `added`, `removed` and `changed`, and `lifted` lists the restricted ones that the sheet opens or leaves out. Download the sheet again before the next edit. A list with no folders also takes a sheet of your own, with the headings Box, Folder, Title, Dates and Restriction.
 
+A sheet has no notes, and an upload leaves each note with its box and number. So **renumber a folder that has a note by `PATCH`**, which takes the note along, and not in a sheet.
+
 | Refusal | What to do |
 |-|-|
 | 400 `bad_sheet` | Mend its `problems`, each of which has a `row`, a `column` and a `message` |
 | 409 `list_full` | Keep to 20,000 folders |
-| 409 `stale_sheet` | The folders have changed, or the sheet isn't this finding aid's. Make your edits in a new download |
+| 409 `stale_sheet` | The folders or their notes have changed, or the sheet isn't this finding aid's. Make your edits in a new download |
 | 409 `lifts_restrictions` | Check the preview's `lifted`, and send the sheet with `?lift=N`, where N is how many it lists |
 
 A sheet may be 50 MB. The largest were tried with `STET_MEMORY=1G`.
@@ -68,7 +78,7 @@ A sheet may be 50 MB. The largest were tried with `STET_MEMORY=1G`.
 | `GET /staff/aids` | All finding aids, including drafts. Pass the reply's `next` as `?from=` for more |
 | `POST /staff/aids` | Adds one, with an `id`, a `title`, and optionally a `description` and `is_published` |
 | `GET`, `PATCH`, `DELETE /staff/aids/ID` | Shows it, changes the fields that are sent, or removes it and its folders |
-| `GET /staff/aids/ID/folders` | Its folders in order, including restricted ones |
+| `GET /staff/aids/ID/folders` | Its folders in order, including restricted ones, with their notes |
 | `POST /staff/aids/ID/folders` | Adds `folders` at the end, or ahead of the one in `"before": {"box": 3, "number": 8}` |
 | `PATCH`, `DELETE /staff/aids/ID/boxes/BOX/folders/NUMBER` | Changes the fields that are sent, or removes the folder |
 | `GET`, `PUT /staff/aids/ID/folders.csv` | Downloads the list as a sheet, or replaces it with one. `PUT` takes `?preview=true` and `?lift=N` |
@@ -84,14 +94,15 @@ The proofs take the store's word for what its tables do, and say nothing of a ca
 - Changing or removing a folder touches that one alone.
 - Adding, changing or removing a finding aid or its folders leaves every other finding aid as it was. A finding aid's folders are removed with it, and no route can leave a folder without one.
 
-These are about the functions in src/state.stet that the routes call. That a route passes on what was sent, and that a valid new or changed folder isn't refused, are only tested.
+These are about the functions in src/state.stet that the routes call. That a route passes on what was sent, that a `PATCH` keeps the fields that it doesn't name, and that a valid new or changed folder isn't refused, are only tested.
 
 **Taking a sheet**
-- After an accepted upload, the list is exactly the folders that were read from the sheet, in their order. Every other list is as it was, and so is every finding aid's title, description and status.
+- After an accepted upload, the list is exactly the folders that were read from the sheet, in their order. Each has the note that was at its box and number, or none if it's new. Every other list is as it was, and so is every finding aid's title, description and status.
+- If those are the list's own folders, in order, the list is exactly as it was, with its notes. That relies on no box and number being listed twice, which is checked at each change.
 - A sheet is accepted or previewed only if its version is the code of that finding aid's current list, or it has none and the list is empty.
 - `lifted` is exactly the restricted folders that the sheet opens or leaves out, in the old list's order, and an upload is accepted only if `lift` is their number. With no `lift`, every box and folder number that was restricted still is.
 
-These begin once the sheet has been read. Writing and reading it, the three counts, that different lists get different codes, and that a good upload isn't refused, are only tested. The code is 128 bits of a SHA-256 hash.
+These begin once the sheet has been read. Writing and reading it, the three counts, that different lists get different codes, even if they differ only in a note, and that a good upload isn't refused, are only tested. The code is 128 bits of a SHA-256 hash.
 
 **Folding it**
 - A published finding aid's ranges expand to exactly the open folders of its saved list, with their titles and dates, each once and in the saved order. So no range joins different titles, skips a number or crosses into another box.
@@ -104,6 +115,7 @@ These stop at the folded rows. Writing them as HTML and CSV is only tested, and 
 
 **Hiding the rest**
 - A newly rendered page or download, with its ETag, depends only on that finding aid and its open folders. So it gives away nothing of restricted folders or other finding aids.
+- It's also the same whatever notes there are.
 - A draft has no page or download, and isn't in the list from which the front page is written.
 - Every route but the four that are for anyone requires a signed-in archivist, and those four save nothing.
 
@@ -119,13 +131,15 @@ Only a signed-in archivist changes data, no box and folder number is listed twic
 - That no cell is too long for Excel, and that a long run is split just where NOTES.md says, in generated lists of up to 3,900 folders. The cells are measured by the tests, and haven't been opened in Excel.
 - The routes as a whole. Two finding aids are taken through drawn sequences of edits, uploads of new and old sheets, previews, kills and power losses. After each step, their staff lists, pages and downloads, and the front page, are compared with plain lists.
 - That a downloaded sheet reads back exactly, and that a typed cell loses only marks that a download could have added. That covers generated lists, and every line of up to five awkward characters. No sheet has been through a real spreadsheet.
-- That a refused upload or a preview changes nothing, and that an upload doesn't undo another, or a restriction, that arrives at the same time.
+- That a refused upload or a preview changes nothing, and that an upload doesn't undo another, or a restriction or a note, that arrives at the same time.
 - That a restriction or a withdrawal shows at once, although responses are cached and compressed.
 - That an edit has only its own finding aid's page and download rendered again, and just once, however many readers ask for them.
-- That a researcher gets the same replies with or without a restricted folder or a draft, and that a wrong token is refused.
+- That a researcher gets the same replies with or without a restricted folder, a note or a draft, and that a wrong token is refused.
+- That setting or clearing a note changes nothing else in the list.
+- That data and a sheet from before there were notes still work. test/before_notes/ has what that build saved.
 - That the front page has every published finding aid, in order of title.
 - That a change is saved whole or not at all, through crashes, disk faults and simultaneous edits.
 - That what's just inside each limit is accepted, and what's just outside is refused.
 - A list of the largest size, on the built server, with 200 readers who reload it just after an edit.
 - A single run of that size, with the longest lines, on the built server.
-- That the largest list's sheet goes back to the built server, and that 50 MB sheets that are too long, too wide or stale are refused.
+- That the largest list's sheet goes back to the built server and keeps its notes, and that 50 MB sheets that are too long, too wide or stale are refused.
