@@ -87,39 +87,40 @@ A refusal has an `error` code and a `message`. A write that repeats an `Idempote
 
 ## What's proved
 
-The proofs take the store's word for what its tables do, and say nothing of a call that panics.
+Most of the proofs are about the functions that the routes call. That a route passes on what was sent, that a refusal or a preview saves nothing, and that a good edit or upload isn't refused, are only tested. The proofs also trust the store to keep what it's given, and say nothing of a call that panics.
 
 **Keeping a list**
 - Added folders go in together, in the order given, ahead of the chosen folder or at the end. Every folder that was there is kept, in its order.
 - Changing or removing a folder touches that one alone.
 - Adding, changing or removing a finding aid or its folders leaves every other finding aid as it was. A finding aid's folders are removed with it, and no route can leave a folder without one.
 
-These are about the functions in src/state.stet that the routes call. That a route passes on what was sent, that a `PATCH` keeps the fields that it doesn't name, and that a valid new or changed folder isn't refused, are only tested.
+That a `PATCH` keeps the fields that it doesn't name, such as a restriction or a note, is only tested.
 
 **Taking a sheet**
 - After an accepted upload, the list is exactly the folders that were read from the sheet, in their order. Each has the note that was at its box and number, or none if it's new. Every other list is as it was, and so is every finding aid's title, description and status.
-- If those are the list's own folders, in order, the list is exactly as it was, with its notes. That relies on no box and number being listed twice, which is checked at each change.
-- A sheet is accepted or previewed only if its version is the code of that finding aid's current list, or it has none and the list is empty.
-- `lifted` is exactly the restricted folders that the sheet opens or leaves out, in the old list's order, and an upload is accepted only if `lift` is their number. With no `lift`, every box and folder number that was restricted still is.
+- If the folders that were read are the same as the list's, in the same order, nothing changes, including the notes. That relies on no box and number being listed twice, which is checked at each change.
+- A sheet is accepted or previewed only if the code in its Version heading is the one for the list as it is now, or if it has no code and the list is empty.
+- `lifted` is exactly the restricted folders that the sheet opens or leaves out, in the old list's order, and an upload is accepted only if `lift` says how many there are.
+- With no `lift`, every box and folder number that was restricted still is. That protects the numbers and not the titles: a sheet that moves a restricted folder's title to an open row publishes it.
 
-These begin once the sheet has been read. Writing and reading it, the three counts, that different lists get different codes, even if they differ only in a note, and that a good upload isn't refused, are only tested. The code is 128 bits of a SHA-256 hash.
+Writing and reading the sheet, and the counts `added`, `removed` and `changed`, are only tested. So is that any change to a list or its notes changes its code, which is what keeps an old sheet from undoing a colleague's work. The code is 128 bits of a SHA-256 hash.
 
 **Folding it**
 - A published finding aid's ranges expand to exactly the open folders of its saved list, with their titles and dates, each once and in the saved order. So no range joins different titles, skips a number or crosses into another box.
-- Nothing is left unfolded: neighboring runs have different titles, and neighboring ranges can't be joined.
+- Nothing is left unfolded: neighboring rows of the page have different titles, and neighboring ranges in a row can't be joined.
 - The total, and each row's count, equal the number of folders that the ranges expand to.
-- Cutting a row into lines of dates keeps exactly its folders, in order. The folders on a line all have that line's dates, and neighboring lines have different ones.
+- When a row's dates are listed by folder, the lines have exactly that row's folders, in order. The folders on a line all have that line's dates, and neighboring lines have different ones.
 - However the download splits a run, its rows expand to exactly that run's folders, with their titles and dates, in order.
 
-These stop at the folded rows. Writing them as HTML and CSV is only tested, and so are which runs are split, where, and that every cell then fits in Excel.
+Writing the rows out is only tested. That includes the wording of each Location and Dates cell, when a row shows its dates just once, and the HTML and CSV. So is where the download splits a run, and that every cell then fits in Excel.
 
 **Hiding the rest**
-- A newly rendered page or download, with its ETag, depends only on that finding aid and its open folders. So it gives away nothing of restricted folders or other finding aids.
-- It's also the same whatever notes there are.
+- When a page or a download is made, it and its ETag depend only on that finding aid and its open folders. So it says nothing of other finding aids, and a restricted folder looks just like a missing one.
+- A page or a download is the same whatever notes there are.
 - A draft has no page or download, and isn't in the list from which the front page is written.
 - Every route but the four that are for anyone requires a signed-in archivist, and those four save nothing.
 
-These don't cover the cache, the 404 page, the front page's link to more, or checking a token, which are only tested. Nothing checks whether a reply's timing gives something away.
+Most readers get a cached copy, and it's only tested that the copy is the right one and is up to date. So **that a new restriction or a withdrawal shows at once is tested, and not proved**. The 404 page, the front page's link to more, and checking a token are also only tested. Nothing checks whether a reply's timing gives something away.
 
 ## What's checked at each change
 
