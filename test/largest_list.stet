@@ -1,16 +1,12 @@
 // Takes the largest container list through the built server, a kill and a crowd of readers.
 // Then it publishes the longest run, which the download has to split, and sends the largest sheets.
-//
-// It's run in an empty folder, with the program's path in PROGRAM, a free port in PORT, and that
-// port's address in URL.
 import csv
 import exec
 import json { Json }
-import settings
 import tasks
 import web
+import ./support/built
 
-const token: Literal = "a-token-for-this-test-only"
 const folder_count = 20_000
 const batch_size = 500
 const reader_count = 200
@@ -34,24 +30,6 @@ fn folder_at(index: Int) -> Folder {
     restriction: if index == folder_count - 1 { "\"".repeat(500) } else { none },
     note: longest_note(index),
   }
-}
-
-// Starts the server, and waits until it says that it's ready.
-fn start() -> exec.Child {
-  program = settings.program("PROGRAM") else panic("PROGRAM isn't set")
-  options = exec.Start {
-    output: :pipe,
-    error: :inherit,
-    overrides: exec.any_environment(),
-    settings: [
-      exec.EnvVar { name: "STAFF_TOKENS", value: "ann:{token}" },
-      exec.EnvVar { name: "STET_MEMORY", value: "1G" },
-    ],
-  }
-
-  :started(server) = exec.start(program, options) else panic("the server didn't start")
-  if Exec.stream(server, :output)?.next() is none { panic("the server didn't start") }
-  server
 }
 
 fn add(staff: web.Client, batch: Batch) {
@@ -227,14 +205,12 @@ fn check_sheet_list(staff: web.Client, wanted: [Folder]) {
 }
 
 fn main() {
-  url = settings.url("URL") else panic("URL isn't set")
-  reader = web.Client { site: web.site(url) }
-  staff = web.Client { site: web.site(url), auth: web.bearer_from_secret(copy token, url) }
-  var server = start()
+  (staff, reader) = (built.archivist(), built.reader())
+  var server = built.start("1G")
   fill(staff)
 
   _ = exec.stop(server, :kill, 0s)
-  server = start()
+  server = built.start("1G")
   check_lists(staff, reader)
   check_reloads_after_edit(staff, reader)
   _ = staff.request("/staff/aids/big", web.Request { method: "DELETE" })
@@ -243,7 +219,7 @@ fn main() {
   reversed = reverse_largest_sheet(staff)
   check_sheet_list(staff, reversed)
   _ = exec.stop(server, :kill, 0s)
-  server = start()
+  server = built.start("1G")
   check_refused_sheets(staff)
   check_sheet_list(staff, reversed)
 
