@@ -17,6 +17,7 @@
 11. After an accepted upload the list is exactly the sheet's folders, with the notes that they had. A refusal or a preview changes nothing.
 12. Researchers get exactly the same replies whatever notes there are.
 13. Setting or clearing a note changes nothing else in the list.
+14. With the memory that README.md asks for, no amount of reading keeps staff from restricting a folder.
 
 ## Other rules
 - A finding aid is a draft until staff publish it, and a draft gets the same 404 as one that doesn't exist. Once it's published, each edit is public at once.

@@ -7,7 +7,7 @@ An HTTP service that publishes an archive's finding aids, as web pages and as CS
     stet build
     STAFF_TOKENS=ann:[REDACTED] tmp/main
 
-`STAFF_TOKENS` has a `name:token` pair for each archivist, with commas between them. `HOST` and `PORT` say where to listen (127.0.0.1 and 8080), `HOSTS` lists the site's public names, and `DATA` is the folder for its data (data/). Serve it through an HTTPS proxy, with `STET_BEHIND_PROXY=https`, so that tokens aren't sent in the clear. Large replies that are being sent may take up a quarter of the memory limit (`STET_MEMORY`), and past that a reader gets a 503 that says to try again.
+`STAFF_TOKENS` has a `name:token` pair for each archivist, with commas between them. `HOST` and `PORT` say where to listen (127.0.0.1 and 8080), `HOSTS` lists the site's public names, and `DATA` is the folder for its data (data/). Serve it through an HTTPS proxy, with `STET_BEHIND_PROXY=https`, so that tokens aren't sent in the clear.
 
 While it runs, enter a finding aid and publish it:
 
@@ -29,6 +29,22 @@ A run that's too long for a cell in Excel is one row on the page, and several in
 Titles that only look the same don't fold, as when one has a zero-width space, or an é that's typed as two characters.
 
 A spreadsheet may misread that download's dates, such as "1901-02", unless the Dates column is imported as text.
+
+## How much memory it needs
+
+The whole archive is kept in memory. Set `STET_MEMORY` to **twice the archive's data, plus 12 times its largest page or staff's sheet, and at least 256M**. If it isn't set, the limit is the container's or the machine's.
+
+A folder's data is about its text and an eighth more, plus 40 bytes and twice its finding aid's id. If the data is more than a small part of the limit, the log gives its size at each start, as "Data and code now use 88 MB".
+
+| Archive | Data | Largest page or sheet | `STET_MEMORY` |
+|-|-|-|-|
+| 600 finding aids of 2,000 folders, with titles of 30 bytes | 88 MB | 0.2 MB | 256M |
+| 2,200 of those | 320 MB | 0.2 MB | 650M |
+| One list that's as large as the limits allow | 30 MB | 75 MB | 1G |
+
+Pages and downloads are cached in a quarter of the room that the data leaves, up to 96 MB, so less memory means that more of them are rendered again. Once the data itself takes three quarters of the limit, writes that add to it get 507.
+
+Large replies that are being sent may take up a quarter of the limit. Past that, or when a crowd asks for many large pages at once, a reader gets a 503 that says to try again. A large sheet may then have to wait or be sent again, but restricting a folder by `PATCH` still works.
 
 ## Notes for staff
 
@@ -141,6 +157,7 @@ Only a signed-in archivist changes data, no box and folder number is listed twic
 - That the front page has every published finding aid, in order of title.
 - That a change is saved whole or not at all, through crashes, disk faults and simultaneous edits.
 - That what's just inside each limit is accepted, and what's just outside is refused.
+- That reading doesn't keep staff from restricting a folder, and that the memory above is enough. The built server is given 256 MB, and its archive is read from end to end and by crowds as it grows.
 - A list of the largest size, on the built server, with 200 readers who reload it just after an edit.
 - A single run of that size, with the longest lines, on the built server.
 - That the largest list's sheet goes back to the built server and keeps its notes, and that 50 MB sheets that are too long, too wide or stale are refused.

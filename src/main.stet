@@ -40,6 +40,18 @@ fn sign_in(staff_tokens: config.Tokens, request: http.SignInRequest) -> auth.Sig
   auth.by_proof(auth.verify_token(request.bearer(), staff_tokens), staff_role)
 }
 
+// The library's usual order of steps, with what has to come before any write.
+data Order {}
+
+Order is http.Order<Text> {
+  fn answer(self, edit arrived: http.Arrived<Text>, steps: http.OrderSteps<Text>) -> http.Response {
+    arrived.require_path()
+    route = arrived.require_route()
+    if route.writes { render_cache.fit_to_memory() }
+    arrived.run(steps, route)
+  }
+}
+
 fn main() {
   system.private_file_modes()  // so that this machine's other users can't read what it saves
   host = settings.host("HOST") else "127.0.0.1"
@@ -61,7 +73,7 @@ fn main() {
         http.coded_errors,
         add_routes,
         store: database.upkeep(),
-        order: compression.Gzipped(),
+        order: compression.Gzipped(Order {}),
       )
     })
   }

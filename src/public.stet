@@ -64,6 +64,7 @@ fn render_and_keep(request: Request, id: Str, form: Form, key: Str) -> Frozen<Pr
   current = database.state()
   version = try current.published_version(id)
   (response, size) = try saved_state.read(request, current, state => response_from(state, id, form))
+  render_cache.fit_to_memory(size)
   Rendered.put(key, version, response, size)
   response
 }

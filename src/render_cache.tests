@@ -12,3 +12,27 @@ test "a response that's too large isn't kept" {
   entries.put("a", "v1", Frozen.of(Precompressed(http.text(200, "a"))), max_bytes + 1)
   expect entries.get("a", "v1") is none
 }
+
+test "the cache keeps its newest responses within a quarter of the room, and grows back" {
+  var entries = new()
+  keys: List<Text> = ["a", "b", "c", "d"]
+  response = Frozen.of(Precompressed(http.text(200, "a")))
+  for key in keys { entries.put(key, "v1", response, 100) }
+
+  (spare, incoming, kept) = each(
+    (Int.max_value(), 0, "abcd"),
+    (1_200, 0, "abcd"),
+    (1_199, 0, "bcd"),
+    (1_100, 100, "abcd"),
+    (0, 0, "d"),
+    (-1, 0, ""),
+    (Int.min_value(), 0, ""),
+  )
+
+  entries.fit(spare, Size(incoming))
+  expect keys.filter(key => entries.by_key.peek_index(key) is not none).join("") == kept
+
+  entries.fit(4 * max_bytes, 0)
+  entries.put("e", "v1", response, max_bytes)
+  expect entries.get("e", "v1") is not none
+}
