@@ -836,6 +836,21 @@ test "a restriction is lifted only if the upload says how many it lifts" {
   })
 }
 
+test "a sheet that moves a restricted title to an open row has to be confirmed" {
+  medical: Title = "Medical files of J. Doe"
+  with_folders([letters(1, 1), letters(1, 2, "Diary"), restricted(1, 3, medical)], () => {
+    sent = edited(edited(sheet_of(), medical, "Diary"), "1,2,Diary", "1,2,{medical}")
+    expect outcome(put_sheet(sent)) == "409 lifts_restrictions"
+    expect shows_in_both("Diary") and not shows_in_both(medical)
+
+    changes = `{"added":0,"removed":0,"changed":2,"lifted":[],`
+      + `"revealed":[{"box":1,"number":2,"title":"Medical files of J. Doe"}]}`
+    expect put_sheet(sent, "?preview=true").body == changes
+    expect put_sheet(sent, "?lift=1").body == changes
+    expect shows_in_both(medical)
+  })
+}
+
 // The row and the column of each problem in a sheet that's refused, as in `3 "Box"`.
 fn problems_with(sheet: Str) -> List<Text> {
   reply = put_sheet(sheet)
