@@ -367,6 +367,11 @@ pub fn State.replace_list(edit self, id: Str, sent: Sheet, lift: Int) -> Changes
     }
   }
 
+  // Nor does the public get any title that was hidden, whichever row it's now on.
+  claim if succeeds and lift == 0 {
+    every folder in only_open(@saved_list(id)) { not upload.hides_title(was, folder.title) }
+  }
+
   claim if succeeds {
     @keeps_other_lists(old self, id) and identical(@aids, old @aids)
   }

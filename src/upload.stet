@@ -1,7 +1,7 @@
 // What a sheet would do to a list, and whether it may.
 import error
 import json { Json }
-import ./catalog { Folder, Place, without_notes }
+import ./catalog { Folder, Place, Title, without_notes }
 import ./sheet
 import ./sheet_reader { Sheet }
 
@@ -20,6 +20,12 @@ pub spec fn lifted_places(was: [Folder], now: [Folder]) -> [Place] {
   was
     .filter(folder => folder.restriction is not none and not is_closed_in(now, folder))
     .map(folder => Place { box: folder.box, number: folder.number })
+}
+
+// Whether `list` has this title on a restricted folder, and on no open one.
+pub spec fn hides_title(list: [Folder], title: Title) -> Bool {
+  list.any(folder => folder.title == title)
+    and list.all(folder => folder.title != title or folder.restriction is not none)
 }
 
 spec fn is_same_place(one: Folder, other: Folder) -> Bool {
