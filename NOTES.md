@@ -18,6 +18,7 @@
 12. Researchers get exactly the same replies whatever notes there are.
 13. Setting or clearing a note changes nothing else in the list.
 14. With the memory that README.md asks for, no amount of reading keeps staff from restricting a folder.
+15. No upload makes public a title that only restricted folders had, unless `lift` confirms it.
 
 ## Other rules
 - A finding aid is a draft until staff publish it, and a draft gets the same 404 as one that doesn't exist. Once it's published, each edit is public at once.
@@ -53,6 +54,7 @@
 - The headings are the first row that isn't empty. All five are needed, once each, in any order and case. Any other but one version is refused, as is text under the version or under no heading. "Version" with no code isn't a version.
 - Spaces of any kind around a cell are dropped, empty rows are skipped, and a short row's missing cells are empty. Empty Dates are "undated", and an empty Restriction is open. A Box or a Folder is just digits.
 - `added`, `removed` and `changed` match folders by box and number, so a renumbered folder is removed and added, and a moved one isn't counted. `lifted` has each restricted folder that the sheet opens or leaves out, in the old list's order.
+- `revealed` has the box, number and title of each open row whose exact title was on a restricted folder of that list, and on no open one. It's in the sheet's order, leaves out any box and number in `lifted`, and is the same for a draft.
 - After a 404 or a 415, the first refusal that applies is given: `bad_sheet`, `list_full`, `stale_sheet`, `lifts_restrictions`. A sheet with no version is stale unless the list has no folders.
 - `bad_sheet` has the first 100 problems, in order of row. A problem's `column` is one of the five as a download spells it, or the first 500 bytes of any other heading. A folder that's listed twice is a problem in the later row's Folder.
-- `lift` has to be the exact number in `lifted`, and is 0 if it's left out. A preview ignores it.
+- `lift` has to be the exact number in `lifted` and `revealed` together, and is 0 if it's left out. A preview ignores it.

@@ -67,7 +67,9 @@ See what the sheet would change, and then send it:
     curl -T reed.csv "$staff/reed/folders.csv?preview=true" -H "$auth" -H 'Content-Type: text/csv'
     curl -T reed.csv "$staff/reed/folders.csv" -H "$auth" -H 'Content-Type: text/csv'
 
-Its rows replace the list, in their order. Both replies count the folders that are `added`, `removed` and `changed`, and `lifted` lists the restricted ones that the sheet opens or leaves out. Download the sheet again before the next edit. A list with no folders also takes a sheet of your own, with the headings Box, Folder, Title, Dates and Restriction.
+Its rows replace the list, in their order. Both replies count the folders that are `added`, `removed` and `changed`. `lifted` lists the restricted ones that the sheet opens or leaves out, and `revealed` lists any other open rows with a title that only restricted folders had, as when one column is sorted alone. Download the sheet again before the next edit. A list with no folders also takes a sheet of your own, with the headings Box, Folder, Title, Dates and Restriction.
+
+`revealed` compares exact titles, so **a reworded title isn't caught, and nor is an edit by JSON**.
 
 A sheet has no notes, and an upload leaves each note with its box and number. So **renumber a folder that has a note by `PATCH`**, which takes the note along, and not in a sheet.
 
@@ -76,7 +78,7 @@ A sheet has no notes, and an upload leaves each note with its box and number. So
 | 400 `bad_sheet` | Mend its `problems`, each of which has a `row`, a `column` and a `message` |
 | 409 `list_full` | Keep to 20,000 folders |
 | 409 `stale_sheet` | The folders or their notes have changed, or the sheet isn't this finding aid's. Make your edits in a new download |
-| 409 `lifts_restrictions` | Check the preview's `lifted`, and send the sheet with `?lift=N`, where N is how many it lists |
+| 409 `lifts_restrictions` | Check the preview's `lifted` and `revealed`, and send the sheet with `?lift=N`, where N is how many they list together |
 
 A sheet may be 50 MB. The largest were tried with `STET_MEMORY=1G`.
 
@@ -116,8 +118,8 @@ That a `PATCH` keeps the fields that it doesn't name, such as a restriction or a
 - After an accepted upload, the list is exactly the folders that were read from the sheet, in their order. Each has the note that was at its box and number, or none if it's new. Every other list is as it was, and so is every finding aid's title, description and status.
 - If the folders that were read are the same as the list's, in the same order, nothing changes, including the notes. That relies on no box and number being listed twice, which is checked at each change.
 - A sheet is accepted or previewed only if the code in its Version heading is the one for the list as it is now, or if it has no code and the list is empty.
-- `lifted` is exactly the restricted folders that the sheet opens or leaves out, in the old list's order, and an upload is accepted only if `lift` says how many there are.
-- With no `lift`, every box and folder number that was restricted still is. That protects the numbers and not the titles: a sheet that moves a restricted folder's title to an open row publishes it.
+- `lifted` is exactly the restricted folders that the sheet opens or leaves out, in the old list's order. `revealed` is exactly the sheet's other open rows whose titles only restricted folders had, in its order. An upload is accepted only if `lift` says how many there are in both.
+- With no `lift`, every box and folder number that was restricted still is, and no open folder has a title that only restricted folders of that list had.
 
 Writing and reading the sheet, and the counts `added`, `removed` and `changed`, are only tested. So is that any change to a list or its notes changes its code, which is what keeps an old sheet from undoing a colleague's work. The code is 128 bits of a SHA-256 hash.
 

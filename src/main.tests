@@ -717,12 +717,17 @@ fn put_sheet(text: Str, query: Str = "", id: Str = "reed", by: TestClient = arch
     .call_with_bytes("PUT", "/staff/aids/{id}/folders.csv{query}", text)
 }
 
-// What an accepted upload or preview says, as in "+1 -1 ~0 lifted 4/2".
+data ShownTitle is json.Json { box: Int, number: Int, title: Text }
+
+// What an accepted upload or preview says, as in "+1 -1 ~0 lifted 4/2 revealed 5/1 Wills".
 fn outcome(reply: Reply) -> Text {
   if reply.status() != 200 { return "{reply.status()} {reply.text_at("error")}" }
   counts = "+{reply.int_at("added")} -{reply.int_at("removed")} ~{reply.int_at("changed")}"
   lifted = json.decode<List<Place>>(reply.json_at("lifted"))
-  counts + lifted.map(place => " lifted {place.box}/{place.number}").join("")
+  revealed = json.decode<List<ShownTitle>>(reply.json_at("revealed"))
+  counts
+    + lifted.map(place => " lifted {place.box}/{place.number}").join("")
+    + revealed.map(row => " revealed {row.box}/{row.number} {row.title}").join("")
 }
 
 // Changes the one place in a sheet that has this text.
@@ -747,7 +752,8 @@ fn first_list() -> List<Folder> {
 // Runs `scene` once "reed" has been filled from `first_sheet`, and gives it a new download.
 fn with_sheet(scene: fn(Text)) {
   with_folders([], () => {
-    expect put_sheet(first_sheet).body == `{"added":4,"removed":0,"changed":0,"lifted":[]}`
+    expect put_sheet(first_sheet).body
+      == `{"added":4,"removed":0,"changed":0,"lifted":[],"revealed":[]}`
     scene(sheet_of())
   })
 }
@@ -848,6 +854,22 @@ test "a sheet that moves a restricted title to an open row has to be confirmed" 
     expect put_sheet(sent, "?preview=true").body == changes
     expect put_sheet(sent, "?lift=1").body == changes
     expect shows_in_both(medical)
+  })
+}
+
+test "lift counts the lifted and the revealed together, and a title that's open needs none" {
+  with_folders(List.filled_by(3, i => restricted(1, 1 + i, "Case files")), () => {
+    lines = sheet_of().lines().map(line => Text(line))
+    sent = [lines[0], "1,1,Case files,1950", lines[2], lines[3], "2,1,Case files,1901"].join("\n")
+    changes = "+1 -0 ~1 lifted 1/1 revealed 2/1 Case files"
+    expect outcome(put_sheet(sent, "?preview=true")) == changes
+    for query in ["", "?lift=1", "?lift=3"] {
+      expect outcome(put_sheet(sent, query)) == "409 lifts_restrictions"
+    }
+
+    expect not shows_in_both("Case files")
+    expect outcome(put_sheet(sent, "?lift=2")) == changes
+    expect outcome(put_sheet(sheet_of() + "2,2,Case files,1901")) == "+1 -0 ~0"
   })
 }
 
@@ -1406,7 +1428,7 @@ fn Model.edit_as_sheet(edit self, step: SheetEdit) {
   }
 }
 
-// The counts and the lifted folders that a sheet's reply should have, as `outcome` writes them.
+// The counts and the two lists that a sheet's reply should have, as `outcome` writes them.
 fn Model.changes_to(self, sheet: Model) -> Text {
   var removed = 0, changed = 0, lifted = ""
   for folder in @folders {
@@ -1418,7 +1440,18 @@ fn Model.changes_to(self, sheet: Model) -> Text {
     }
   }
 
-  "+{sheet.folders.size - @folders.size + removed} -{removed} ~{changed}{lifted}"
+  var revealed = ""
+  for row in sheet.folders {
+    namesakes = @folders.filter(folder => folder.title == row.title)
+    was_hidden =
+      not namesakes.is_empty() and namesakes.all(folder => folder.restriction is not none)
+    is_lifted = lifted.words().has("{row.box}/{row.number}")
+    if row.restriction is none and was_hidden and not is_lifted {
+      revealed.add(" revealed {row.box}/{row.number} {row.title}")
+    }
+  }
+
+  "+{sheet.folders.size - @folders.size + removed} -{removed} ~{changed}{lifted}{revealed}"
 }
 
 // None of the model's text needs a quote or a mark.
@@ -1446,7 +1479,7 @@ fn Model.upload(edit self, id: Str, upload: Upload, downloads: [Download]) {
   }
 
   changes = @changes_to(sheet)
-  lift = changes.count("lifted") + if upload.miscounts_lift { 1 } else { 0 }
+  lift = changes.count("/") + if upload.miscounts_lift { 1 } else { 0 }
   var saved = copy self
   wanted = if not @exists {
     "404 not_found"
@@ -1573,6 +1606,20 @@ test "a batch of any size can go ahead of any folder, even where removals left g
     :restart(loses_power: true),
   ]
 
+  play(actions.map(action => Turn { is_on_second: false, action }))
+}
+
+test "a hidden title is revealed by any row that takes it, whatever becomes of its own" {
+  own_row: SheetEdit =
+    each(:delete_row(0), :change_row(0, :restrict_or_lift), :change_row(0, :retitle), :reverse_rows)
+  upload = Upload {
+    earlier: none,
+    edits: [:change_row(1, :retitle), :change_row(2, :retitle), own_row],
+    is_preview: false,
+    miscounts_lift: each(false, true),
+  }
+
+  actions: List<Action> = [:change(0, :retitle), :change(0, :restrict_or_lift), :upload(upload)]
   play(actions.map(action => Turn { is_on_second: false, action }))
 }
 

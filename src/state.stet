@@ -340,7 +340,8 @@ pub fn State.remove_folder(edit self, id: Str, place: Place) {
 }
 
 // Makes the sheet's folders the whole list, with the notes that they had. `lift` has to be the
-// number of restrictions that this lifts, so that a cleared column can't publish them by accident.
+// number of restrictions that this lifts and of hidden titles that it reveals, so that a column
+// that's cleared or sorted can't publish them by accident.
 pub fn State.replace_list(edit self, id: Str, sent: Sheet, lift: Int) -> Changes {
   spec was = old @saved_list(id)
   claim if succeeds {
@@ -357,7 +358,9 @@ pub fn State.replace_list(edit self, id: Str, sent: Sheet, lift: Int) -> Changes
   }
 
   claim if succeeds {
-    result.lifted == upload.lifted_places(was, sent.folders) and lift == result.lifted.size
+    result.lifted == upload.lifted_places(was, sent.folders)
+      and result.revealed == upload.revealed_rows(was, sent.folders)
+      and lift == result.lifted.size + result.revealed.size
   }
 
   // Unless staff asked to lift some, every folder that was hidden is still there, and restricted.
@@ -378,9 +381,10 @@ pub fn State.replace_list(edit self, id: Str, sent: Sheet, lift: Int) -> Changes
 
   list = @all_folders(id)
   changes = upload.preview(id, list, sent)
-  if lift != changes.lifted.size {
+  (lifted, revealed) = (changes.lifted.size, changes.revealed.size)
+  if lift != lifted + revealed {
     fail error.conflict(
-      "the sheet lifts {changes.lifted.size} restrictions, which ?lift= has to confirm",
+      "the sheet lifts {lifted} restrictions and reveals {revealed} titles, and ?lift= has to confirm the total",
       code: "lifts_restrictions",
     )
   }

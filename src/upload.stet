@@ -1,13 +1,21 @@
 // What a sheet would do to a list, and whether it may.
 import error
 import json { Json }
-import ./catalog { Folder, Place, Title, without_notes }
+import ./catalog { Folder, Number, Place, Title, without_notes }
 import ./sheet
 import ./sheet_reader { Sheet }
 
 // Folders are matched by box and number. `lifted` has the restricted ones that the sheet opens or
-// leaves out.
-pub data Changes is Json { added: Int, removed: Int, changed: Int, lifted: List<Place> }
+// leaves out, and `revealed` has its other open rows whose titles were hidden.
+pub data Changes is Json {
+  added: Int,
+  removed: Int,
+  changed: Int,
+  lifted: List<Place>,
+  revealed: List<Revealed>,
+}
+
+pub data Revealed { box: Number, number: Number, title: Title }
 
 // Whether `list` has a restricted folder with this one's box and number.
 pub spec fn is_closed_in(list: [Folder], folder: Folder) -> Bool {
@@ -26,6 +34,16 @@ pub spec fn lifted_places(was: [Folder], now: [Folder]) -> [Place] {
 pub spec fn hides_title(list: [Folder], title: Title) -> Bool {
   list.any(folder => folder.title == title)
     and list.all(folder => folder.title != title or folder.restriction is not none)
+}
+
+pub spec fn revealed_rows(was: [Folder], now: [Folder]) -> [Revealed] {
+  now
+    .filter(row => {
+      row.restriction is none
+        and hides_title(was, row.title)
+        and not lifted_places(was, now).has(Place { box: row.box, number: row.number })
+    })
+    .map(row => Revealed { box: row.box, number: row.number, title: row.title })
 }
 
 spec fn is_same_place(one: Folder, other: Folder) -> Bool {
@@ -62,6 +80,7 @@ pub spec fn began_as(sent: Sheet, id: Str, list: [Folder]) -> Bool {
 pub fn preview(id: Str, list: [Folder], sent: Sheet) -> Changes {
   claim succeeds == began_as(sent, id, list)
   claim if succeeds { result.lifted == lifted_places(list, sent.folders) }
+  claim if succeeds { result.revealed == revealed_rows(list, sent.folders) }
 
   match sent.version {
     some(version) => if version != sheet.version_of(id, list) {
@@ -105,6 +124,7 @@ fn compare(was: [Folder], now: [Folder]) -> Changes {
     removed: was.count(folder => not in_now.has(place_of(folder))),
     changed: was.count(folder => in_now.get(place_of(folder)) is some(at) and now[at] != folder),
     lifted: lifted(was, now),
+    revealed: revealed(was, now),
   }
 }
 
@@ -119,6 +139,33 @@ fn lifted(was: [Folder], now: [Folder]) -> List<Place> {
   was
     .filter(folder => folder.restriction is not none and not still_closed.has(place_of(folder)))
     .map(place_of)
+}
+
+fn revealed(was: [Folder], now: [Folder]) -> List<Revealed> {
+  claim result == revealed_rows(was, now)
+
+  hidden = hidden_titles(was)
+  counted = Set.of(lifted(was, now))
+  now
+    .filter(
+      row => row.restriction is none and hidden.has(row.title) and not counted.has(place_of(row))
+    )
+    .map(row => Revealed { box: row.box, number: row.number, title: row.title })
+}
+
+fn hidden_titles(list: [Folder]) -> Set<Title> {
+  claim every title: Title { result.has(title) == hides_title(list, title) }
+
+  var titles = Set<Title>()
+  for folder in list {
+    if folder.restriction is not none { titles.add(folder.title) }
+  }
+
+  for folder in list {
+    if folder.restriction is none { _ = titles.swap_remove(folder.title) }
+  }
+
+  titles
 }
 
 fn by_place(folders: [Folder]) -> Map<Place, Int> {

@@ -177,7 +177,12 @@ fn reverse_largest_sheet(staff: web.Client) -> List<Folder> {
 
   var lines = fetch(staff, sheet_path).lines().map(line => Text(line))
   lines[1..].reverse()
-  expect_upload(staff, lines.join("\r\n"), 200, `{"added":0,"removed":0,"changed":0,"lifted":[]}`)
+  expect_upload(
+    staff,
+    lines.join("\r\n"),
+    200,
+    `{"added":0,"removed":0,"changed":0,"lifted":[],"revealed":[]}`,
+  )
   folders.reversed()
 }
 
