@@ -909,6 +909,26 @@ test "an upload needs a finding aid, the type text/csv and options that can be r
   })
 }
 
+test "a mistaken preview is refused, and saves nothing" {
+  folders: List<Folder> = [letters(1, 1), letters(1, 2, "Diary"), restricted(1, 3, "Wills")]
+  with_folders(folders, () => {
+    sent = edited(sheet_of(), "1,2,Diary,1901", "")
+    for (by, status) in [(archivist(), 400), (anonymous(), 401)] {
+      for query in ["?preveiw=true", "?Preview=true", "?preview=true&x=1"] {
+        expect put_sheet(sent, query, by: by).status() == status
+      }
+
+      box = "/staff/aids/reed/boxes/1"
+      expect by.delete("{box}/folders/1?preview=true").status() == status
+      expect by.patch("{box}/folders/3?preview=true", `{"restriction":null}`).status() == status
+      expect by.delete("/staff/aids/reed?preview=true").status() == status
+    }
+
+    expect saved_folders() == folders
+    expect anonymous().get("/aids/reed?utm_source=mail").status() == 200
+  })
+}
+
 test "text that a spreadsheet would run or change comes back exactly" {
   titles: List<Title> = [
     "=1+1",
