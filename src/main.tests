@@ -1207,17 +1207,62 @@ test "a sheet that was downloaded before there were notes is still good" {
   })
 }
 
+fn example_path(pattern: Str) -> Text {
+  pattern.replace(":id", "reed").replace(":box", "1").replace(":number", "1")
+}
+
 test "every route but the public ones refuses a stranger" {
   with_folders([restricted(1, 1)], () => {
     public_paths = ["/", "/aids/:id", "/aids/:id/containers.csv", "/healthz"]
     routes = scenarios.served_routes().filter(((_, path)) => not public_paths.has(path))
     expect routes.size == 11
     for (method, pattern) in routes {
-      path = pattern.replace(":id", "reed").replace(":box", "1").replace(":number", "1")
+      path = example_path(pattern)
       for stranger in [anonymous(), archivist("mallory")] {
         expect stranger.call(method, path, if method == "GET" { "" } else { "\{}" }).status() == 401
       }
     }
+  })
+}
+
+// Sends a route a request that it would accept, but for the query.
+fn call_route(method: Str, pattern: Str, query: Str) -> Reply {
+  path = example_path(pattern) + query
+  match "{method} {pattern}" {
+    "PUT /staff/aids/:id/folders.csv" => put_sheet(sheet_of() + "2,1,Maps", query)
+    "POST /staff/aids" => archivist().post(path, `{"id":"hale","title":"Hale papers"}`)
+    "POST /staff/aids/:id/folders" =>
+      archivist().post(path, json.encode(Batch { folders: [letters(2, 1)] }))
+    else => archivist().call(method, path, if method == "PATCH" { `{"title":"Maps"}` } else { "" })
+  }
+}
+
+test "every write refuses an option that it doesn't take, and every read ignores one" (
+  drawn: Text,
+) {
+  with_folders([letters(1, 1)], () => {
+    aids = archivist().get("/staff/aids").body
+    for (method, pattern) in scenarios.served_routes() {
+      taken: List<Text> = match "{method} {pattern}" {
+        "PUT /staff/aids/:id/folders.csv" => ["preview", "lift"]
+        "GET /" | "GET /staff/aids" => ["from"]
+        else => []
+      }
+
+      for name in [drawn, "preview", "lift", "from", "id", "Preview", "preview ", "lift[]"] {
+        if taken.has(name) or name.is_empty() { continue }
+        for query in ["?{name.percent_encode()}=true", "?&{name.percent_encode()}"] {
+          reply = call_route(method, pattern, query)
+          if method == "GET" {
+            expect reply.status() == 200
+          } else {
+            expect reply.status() == 400 and reply.text_at("field") == name
+          }
+        }
+      }
+    }
+
+    expect archivist().get("/staff/aids").body == aids and saved_folders() == [letters(1, 1)]
   })
 }
 
