@@ -19,10 +19,12 @@
 13. Setting or clearing a note changes nothing else in the list.
 14. With the memory that README.md asks for, no amount of reading keeps staff from restricting a folder.
 15. No upload makes public a title that only restricted folders had, unless `lift` confirms it.
+16. A write with an option that its route doesn't take saves nothing.
 
 ## Other rules
 - A finding aid is a draft until staff publish it, and a draft gets the same 404 as one that doesn't exist. Once it's published, each edit is public at once.
 - Every archivist may change every finding aid.
+- An archivist's write with an unknown option gets 400, with the first such name in `field`, before its finding aid or its body is looked at. Names are exact, including case.
 - An id is 1 to 64 lower-case letters, digits or hyphens, and can't be changed.
 - Box and folder numbers are whole numbers from 0 to 999,999, so "Box 3a" can't be entered.
 - A title or a restriction is one line of up to 500 bytes, and dates are one line of free text of up to 100. None may be empty, or begin or end with a space. A description is plain text of up to 50,000 bytes.

@@ -101,7 +101,7 @@ A sheet may be 50 MB. The largest were tried with `STET_MEMORY=1G`.
 | `PATCH`, `DELETE /staff/aids/ID/boxes/BOX/folders/NUMBER` | Changes the fields that are sent, or removes the folder |
 | `GET`, `PUT /staff/aids/ID/folders.csv` | Downloads the list as a sheet, or replaces it with one. `PUT` takes `?preview=true` and `?lift=N` |
 
-A refusal has an `error` code and a `message`. A write that repeats an `Idempotency-Key` header within a day is done only once. NOTES.md has the limits and the smaller rules.
+A refusal has an `error` code and a `message`. Only a sheet can be previewed, and a write with an option that its route doesn't take gets 400 and saves nothing. Reads ignore unknown options. A write that repeats an `Idempotency-Key` header within a day is done only once. NOTES.md has the limits and the smaller rules.
 
 ## What's proved
 
@@ -151,6 +151,7 @@ Only a signed-in archivist changes data, no box and folder number is listed twic
 - The routes as a whole. Two finding aids are taken through drawn sequences of edits, uploads of new and old sheets, previews, kills and power losses. After each step, their staff lists, pages and downloads, and the front page, are compared with plain lists.
 - That a downloaded sheet reads back exactly, and that a typed cell loses only marks that a download could have added. That covers generated lists, and every line of up to five awkward characters. No sheet has been through a real spreadsheet.
 - That a refused upload or a preview changes nothing, and that an upload doesn't undo another, or a restriction or a note, that arrives at the same time.
+- That every write refuses an option that it doesn't take.
 - That a restriction or a withdrawal shows at once, although responses are cached and compressed.
 - That an edit has only its own finding aid's page and download rendered again, and just once, however many readers ask for them.
 - That a researcher gets the same replies with or without a restricted folder, a note or a draft, and that a wrong token is refused.

@@ -47,7 +47,12 @@ Order is http.Order<Text> {
   fn answer(self, edit arrived: http.Arrived<Text>, steps: http.OrderSteps<Text>) -> http.Response {
     arrived.require_path()
     route = arrived.require_route()
-    if route.writes { render_cache.fit_to_memory() }
+    if route.writes {
+      arrived.require_caller()  // A stranger gets 401, whatever they send.
+      staff.check_options("{route.method} {arrived.pattern(route)}", arrived.request())
+      render_cache.fit_to_memory()
+    }
+
     arrived.run(steps, route)
   }
 }

@@ -1,6 +1,7 @@
 // The routes with which staff keep the finding aids.
 import error
 import json { Json }
+import url
 import server/http { Created, Reply, Request, Response, Staff }
 import server/sheets
 import server/verbs { Verbs }
@@ -34,6 +35,22 @@ pub fn add_routes(edit router: http.Router<Text>) {
       large.write("PUT /staff/aids/:id/folders.csv", take_sheet)
     })
   })
+}
+
+// Fails if a write has an option that its route doesn't take. The library would ignore it, and so
+// save what was meant as a preview.
+pub fn check_options(route: Str, request: Request) {
+  query = request.target().cut('?').1 else return
+  for option in url.parse_query(query) {
+    if not takes_option(route, option.name) {
+      refusal = error.bad_request("isn't an option of this route, so nothing was saved")
+      fail error.with_field(refusal, option.name)
+    }
+  }
+}
+
+fn takes_option(route: Str, name: Str) -> Bool {
+  route == "PUT /staff/aids/:id/folders.csv" and name is "preview" | "lift"
 }
 
 data AidReply is Json { id: Text, title: Text, description: Text, is_published: Bool }
@@ -159,6 +176,7 @@ fn send_sheet(_: Staff<Text>, request: Request, id: Str) -> Response {
   })
 }
 
+// `takes_option` has to list these.
 data UploadOptions is http.Query { preview: Bool = false, lift: Int = 0 }
 data BadSheetReply is Json { error: Text, message: Text, problems: List<Problem> }
 
