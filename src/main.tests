@@ -212,6 +212,23 @@ test "a draft looks like a finding aid that doesn't exist" {
   })
 }
 
+fn expect_not_found_page(path: Str) {
+  reply = anonymous().get(path)
+  expect reply.status() == 404 and reply.header("content-type").starts_with("text/html")
+  expect reply.body == anonymous().get("/aids/nope").body
+}
+
+test "a mistyped address gets the Not found page, but staff's get JSON" {
+  with_folders([], () => {
+    for path in ["/aids/reed/", "/aids", "/aids/reed/containers", "/nope"] {
+      expect_not_found_page(path)
+    }
+
+    reply = archivist().get("/staff/nope")
+    expect reply.status() == 404 and reply.text_at("error") == "no_route"
+  })
+}
+
 test "what staff write isn't taken for markup" {
   with_server(() => {
     _ = archivist()
