@@ -229,6 +229,33 @@ test "a mistyped address gets the Not found page, but staff's get JSON" {
   })
 }
 
+// An address is made of up to three of these. Some can't be decoded, or can be read in two ways.
+const address_parts: List<Text> = [
+  "aids", "reed", "staff", "staffroom", "Staff", "healthz", "containers.csv", "caf%C3%A9", "a%2Fb",
+  "..", "a;b", "%00", "%ff", "100%",
+]
+
+type AddressPart = Int where 0 <= it < 14
+type Address = List<AddressPart> where 1 <= it.size <= 3
+
+test "any unknown address gets the Not found page, unless it's under /staff" (
+  addresses: List<Address>,
+  ends_in_slash: Bool,
+) {
+  with_folders([], () => {
+    for address in addresses {
+      parts = address.map(at => address_parts[at])
+      path = "/" + parts.join("/") + if ends_in_slash { "/" } else { "" }
+      if parts[0] == "staff" {
+        expect anonymous().get(path).header("content-type").starts_with("application/json")
+      } else if path is not "/healthz" | "/aids/reed" | "/aids/reed/containers.csv" {
+        expect_not_found_page(path)
+        expect_not_found_page("{path}?from=/staff/")
+      }
+    }
+  })
+}
+
 test "what staff write isn't taken for markup" {
   with_server(() => {
     _ = archivist()
