@@ -23,6 +23,7 @@
 
 ## Other rules
 - A finding aid is a draft until staff publish it, and a draft gets the same 404 as one that doesn't exist. Once it's published, each edit is public at once.
+- A GET or HEAD of an unknown address outside `/staff` gets the Not found page with 404, even if the address can't be decoded or has `..` or `%2F`. Every other refusal is in JSON, including the 414 for a path of over 4,096 bytes.
 - Every archivist may change every finding aid.
 - An archivist's write with an unknown option gets 400, with the first such name in `field`, before its finding aid or its body is looked at. Names are exact, including case.
 - An id is 1 to 64 lower-case letters, digits or hyphens, and can't be changed.

@@ -91,6 +91,8 @@ A sheet may be 50 MB. The largest were tried with `STET_MEMORY=1G`.
 | `GET /aids/ID/containers.csv` | Its list, with the columns Title, Location, Dates and Folders |
 | `GET /healthz` | Whether the server is ready |
 
+Any other address outside `/staff` gets the Not found page.
+
 | For staff, in JSON but for sheets | |
 |-|-|
 | `GET /staff/aids` | All finding aids, including drafts. Pass the reply's `next` as `?from=` for more |
@@ -157,6 +159,7 @@ Only a signed-in archivist changes data, no box and folder number is listed twic
 - That a researcher gets the same replies with or without a restricted folder, a note or a draft, and that a wrong token is refused.
 - That setting or clearing a note changes nothing else in the list.
 - That data and a sheet from before there were notes still work. test/before_notes/ has what that build saved.
+- That an unknown address outside `/staff` gets the Not found page, for drawn addresses.
 - That the front page has every published finding aid, in order of title.
 - That a change is saved whole or not at all, through crashes, disk faults and simultaneous edits.
 - That what's just inside each limit is accepted, and what's just outside is refused.

@@ -6,6 +6,7 @@
 // what it would change.
 
 import cores
+import error
 import settings
 import system
 import server/auth
@@ -57,6 +58,17 @@ Order is http.Order<Text> {
   }
 }
 
+// Researchers get a page at an unknown address. Every other refusal is in JSON.
+fn refuse(request: http.Request, failure: error.Error) -> http.Response {
+  is_unknown = http.refusal_of(failure) is some(:no_route | :bad_path)
+  is_for_staff = request.path == "/staff" or request.path.starts_with("/staff/")
+  if is_unknown and request.method is "GET" | "HEAD" and not is_for_staff {
+    return public.not_found()
+  }
+
+  http.coded_errors(request, failure)
+}
+
 fn main() {
   system.private_file_modes()  // so that this machine's other users can't read what it saves
   host = settings.host("HOST") else "127.0.0.1"
@@ -75,7 +87,7 @@ fn main() {
         port,
         http_config,
         request => sign_in(staff_tokens, request),
-        http.coded_errors,
+        refuse,
         add_routes,
         store: database.upkeep(),
         order: compression.Gzipped(Order {}),

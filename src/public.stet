@@ -41,8 +41,10 @@ fn send_download(_: Anyone, request: Request, id: Str) -> Response {
   serve(request, id, :spreadsheet)
 }
 
+pub fn not_found() -> Response { page.html(404, pages.not_found()) }
+
 fn serve(request: Request, id: Str, form: Form) -> Response {
-  response = current_response(request, id, form) else return page.html(404, pages.not_found())
+  response = current_response(request, id, form) else return not_found()
   response.response_for(request)
 }
 
