@@ -1181,6 +1181,28 @@ test "a folder that a sheet leaves out or renumbers loses its note for good" {
   })
 }
 
+const cracked: Note = "Cracked, so don't fetch"
+
+fn glass_list() -> List<Folder> {
+  [
+    letters(1, 1, "Deeds"),
+    Folder { ..letters(1, 2, "Glass negatives"), note: cracked },
+    letters(1, 3, "Maps"),
+  ]
+}
+
+test "a note moves with its row when a sheet changes its number or its box" {
+  with_folders(glass_list(), () => {
+    moved_up = edited(sheet_of(), "1,3,Maps", "1,4,Maps")
+    sent = edited(moved_up, "1,2,Glass", "1,2,Diaries,1901\r\n1,3,Glass")
+    expect outcome(put_sheet(sent)) == "+1 -0 ~2"
+    expect saved_notes() == ["1/1 null", "1/2 null", "1/3 {cracked}", "1/4 null"]
+
+    expect outcome(put_sheet(edited(sheet_of(), "1,3,Glass", "7,3,Glass"))) == "+1 -1 ~0"
+    expect saved_notes() == ["1/1 null", "1/2 null", "7/3 {cracked}", "1/4 null"]
+  })
+}
+
 test "a sheet is stale once a colleague has set, reworded or cleared a note" {
   with_notes(() => {
     sheet = sheet_of()
