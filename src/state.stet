@@ -344,6 +344,7 @@ pub fn State.remove_folder(edit self, id: Str, place: Place) {
 // that's cleared or sorted can't publish them by accident.
 pub fn State.replace_list(edit self, id: Str, sent: Sheet, lift: Int) -> Changes {
   spec was = old @saved_list(id)
+  claim if succeeds { @saved_list(id) == sent.folders }
   claim if succeeds {
     without_notes(@saved_list(id)) == without_notes(sent.folders) and upload.began_as(sent, id, was)
   }
