@@ -1,8 +1,5 @@
 # Notes
 
-## Open questions
-- **Should a sheet have a column for notes?** It's taken to stay as it is, so an upload leaves each note with its box and number. A sheet that renumbers a folder therefore drops its note, or leaves it on whichever folder takes that number, and the reply doesn't say so. A column would let a note move with its row, but the largest sheet would then be over 50 MB.
-
 ## What must always hold
 1. Expanding a page or a download gives back exactly its open folders, each with its own title and dates, in their original order.
 2. No range joins folders with different titles, skips a folder number or crosses into another box.
@@ -14,7 +11,7 @@
 8. No cell of any download is longer than Excel holds, which is 32,767 characters.
 9. An upload never undoes a change made since its sheet was downloaded, even when two arrive at once.
 10. Any list that's downloaded and uploaded untouched is exactly as it was.
-11. After an accepted upload the list is exactly the sheet's folders, with the notes that they had. A refusal or a preview changes nothing.
+11. After an accepted upload the list is exactly the sheet's rows, notes included. A refusal or a preview changes nothing.
 12. Researchers get exactly the same replies whatever notes there are.
 13. Setting or clearing a note changes nothing else in the list.
 14. With the memory that README.md asks for, no amount of reading keeps staff from restricting a folder.
@@ -31,7 +28,7 @@
 - A title or a restriction is one line of up to 500 bytes, and dates are one line of free text of up to 100. None may be empty, or begin or end with a space. A description is plain text of up to 50,000 bytes.
 - A folder's note is one line of 1 to 200 bytes, with no outer spaces. It neither hides nor opens the folder, has no effect on folding, and goes when the folder is removed.
 - Text that's sent in JSON is kept exactly as it was sent. "One line" means that it has none of ASCII's control characters.
-- A finding aid has at most 20,000 folders, and a JSON request at most 2 MB, so a long list may take several. A sheet may be 50 MB, which holds any list.
+- A finding aid has at most 20,000 folders, and a JSON request at most 2 MB, so a long list may take several. A sheet may be 60 MB, which holds any list.
 - In JSON, a new folder has to give its `restriction`, as null if it's open. Its dates are "undated" if they're left out.
 - Any restriction hides a folder, whatever it says, until staff lift it. The gap that it leaves in the numbers looks just like a missing folder.
 - The original order is the order in which staff list the folders. They aren't sorted by number, so those that are entered out of order may not fold.
@@ -47,17 +44,16 @@
 - Lists of finding aids have up to 200 to a page.
 
 ### Staff's sheets
-- A sheet has a row for each folder, restricted or not, under Box, Folder, Title, Dates and Restriction. A sixth heading, over an empty column, is "Version", a space and a code.
+- A sheet has a row for each folder, restricted or not, under Box, Folder, Title, Dates, Restriction and Note. A seventh heading, over an empty column, is "Version", a space and a code.
 - The code depends on just the finding aid's id and its folders, in order, with their notes. So setting or clearing a note makes earlier sheets stale, and a sheet is good again if a change is exactly undone.
 - A finding aid that's removed, and added again under its id, counts as the same one. So a sheet from before the removal is accepted if the new list is exactly the one that was downloaded, as when both are empty.
-- A sheet has no notes. In an upload, each row gets the note of the folder that had its box and number, if there was one, and no note counts towards `changed`.
-- A title, dates or a restriction gets a ' in front if it could run as a formula, is "true" or "false", or has any of the digits 0 to 9 and isn't a plain number such as 1901. One also goes inside a cell where a formula could begin, as in "a,'-b".
+- A title, dates, a restriction or a note gets a ' in front if it could run as a formula, is "true" or "false", or has any of the digits 0 to 9 and isn't a plain number such as 1901. One also goes inside a cell where a formula could begin, as in "a,'-b".
 - An upload drops just the marks that a download could have added. So "'Tis" and "'49" keep theirs, but "'20s songs" loses it unless it's typed with two.
 - An upload is text/csv, or gets 415. It's UTF-8 with commas, may have a byte-order mark, and has lines that end in CR LF or LF. A quote inside an unquoted cell isn't CSV, and nor is a row of over a million cells, which no spreadsheet has.
-- The headings are the first row that isn't empty. All five are needed, once each, in any order and case. Any other but one version is refused, as is text under the version or under no heading. "Version" with no code isn't a version.
+- The headings are the first row that isn't empty. All but Note are needed. None may be there twice, and they may be in any order and case. Any other but one version is refused, as is text under the version or under no heading. "Version" with no code isn't a version.
 - Spaces of any kind around a cell are dropped, empty rows are skipped, and a short row's missing cells are empty. Empty Dates are "undated", and an empty Restriction is open. A Box or a Folder is just digits.
-- `added`, `removed` and `changed` match folders by box and number, so a renumbered folder is removed and added, and a moved one isn't counted. `lifted` has each restricted folder that the sheet opens or leaves out, in the old list's order.
+- `added`, `removed` and `changed` match folders by box and number, so a renumbered folder is removed and added, and a moved one isn't counted. A different note counts in `changed`. `lifted` has each restricted folder that the sheet opens or leaves out, in the old list's order.
 - `revealed` has the box, number and title of each open row whose exact title was on a restricted folder of that list, and on no open one. It's in the sheet's order, leaves out any box and number in `lifted`, and is the same for a draft.
 - After a 404 or a 415, the first refusal that applies is given: `bad_sheet`, `list_full`, `stale_sheet`, `lifts_restrictions`. A sheet with no version is stale unless the list has no folders.
-- `bad_sheet` has the first 100 problems, in order of row. A problem's `column` is one of the five as a download spells it, or the first 500 bytes of any other heading. A folder that's listed twice is a problem in the later row's Folder.
+- `bad_sheet` has the first 100 problems, in order of row. A problem's `column` is one of the six as a download spells it, or the first 500 bytes of any other heading. A folder that's listed twice is a problem in the later row's Folder.
 - `lift` has to be the exact number in `lifted` and `revealed` together, and is 0 if it's left out. A preview ignores it.

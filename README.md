@@ -52,7 +52,7 @@ Any folder may have a `note`, which is one line of up to 200 bytes that research
 
     curl -X PATCH $staff/reed/boxes/3/folders/8 -H "$auth" --json '{"note": "Torn, so fetch it on a board"}'
 
-It's in that reply, and in `GET /staff/aids/reed/folders`. Send `{"note": null}` to clear it.
+It's in that reply, in `GET /staff/aids/reed/folders`, and in the staff's sheet. Send `{"note": null}` to clear it.
 
 ## Keeping a list in a spreadsheet
 
@@ -67,20 +67,20 @@ See what the sheet would change, and then send it:
     curl -T reed.csv "$staff/reed/folders.csv?preview=true" -H "$auth" -H 'Content-Type: text/csv'
     curl -T reed.csv "$staff/reed/folders.csv" -H "$auth" -H 'Content-Type: text/csv'
 
-Its rows replace the list, in their order. Both replies count the folders that are `added`, `removed` and `changed`. `lifted` lists the restricted ones that the sheet opens or leaves out, and `revealed` lists any other open rows with a title that only restricted folders had, as when one column is sorted alone. Download the sheet again before the next edit. A list with no folders also takes a sheet of your own, with the headings Box, Folder, Title, Dates and Restriction.
+Its rows replace the list, in their order. Both replies count the folders that are `added`, `removed` and `changed`. `lifted` lists the restricted ones that the sheet opens or leaves out, and `revealed` lists any other open rows with a title that only restricted folders had, as when one column is sorted alone. Download the sheet again before the next edit. A list with no folders also takes a sheet of your own, with the headings Box, Folder, Title, Dates and Restriction, and Note if you like.
 
 `revealed` compares exact titles, so **a reworded title isn't caught, and nor is an edit by JSON**.
 
-A sheet has no notes, and an upload leaves each note with its box and number. So **renumber a folder that has a note by `PATCH`**, which takes the note along, and not in a sheet.
+The Note column has each folder's note, so a note moves with its row, and an empty cell means none. A sheet may leave that column out only if the list has no notes.
 
 | Refusal | What to do |
 |-|-|
 | 400 `bad_sheet` | Mend its `problems`, each of which has a `row`, a `column` and a `message` |
 | 409 `list_full` | Keep to 20,000 folders |
-| 409 `stale_sheet` | The folders or their notes have changed, or the sheet isn't this finding aid's. Make your edits in a new download |
+| 409 `stale_sheet` | The folders or their notes have changed, the sheet isn't this finding aid's, or it has no Note column and the list has notes. Make your edits in a new download |
 | 409 `lifts_restrictions` | Check the preview's `lifted` and `revealed`, and send the sheet with `?lift=N`, where N is how many they list together |
 
-A sheet may be 50 MB. The largest were tried with `STET_MEMORY=1G`.
+A sheet may be 60 MB. The largest were tried with `STET_MEMORY=1G`.
 
 ## Routes
 
@@ -117,9 +117,8 @@ Most of the proofs are about the functions that the routes call. That a route pa
 That a `PATCH` keeps the fields that it doesn't name, such as a restriction or a note, is only tested.
 
 **Taking a sheet**
-- After an accepted upload, the list is exactly the folders that were read from the sheet, in their order. Each has the note that was at its box and number, or none if it's new. Every other list is as it was, and so is every finding aid's title, description and status.
-- If the folders that were read are the same as the list's, in the same order, nothing changes, including the notes. That relies on no box and number being listed twice, which is checked at each change.
-- A sheet is accepted or previewed only if the code in its Version heading is the one for the list as it is now, or if it has no code and the list is empty.
+- After an accepted upload, the list is exactly the folders that were read from the sheet, in their order and with their notes. Every other list is as it was, and so is every finding aid's title, description and status.
+- A sheet is accepted or previewed only if the code in its Version heading is the one for the list as it is now, or if it has no code and the list is empty. One with no Note column also needs a list with no notes.
 - `lifted` is exactly the restricted folders that the sheet opens or leaves out, in the old list's order. `revealed` is exactly the sheet's other open rows whose titles only restricted folders had, in its order. An upload is accepted only if `lift` says how many there are in both.
 - With no `lift`, every box and folder number that was restricted still is, and no open folder has a title that only restricted folders of that list had.
 
@@ -166,4 +165,4 @@ Only a signed-in archivist changes data, no box and folder number is listed twic
 - That reading doesn't keep staff from restricting a folder, and that the memory above is enough. The built server is given 256 MB, and its archive is read from end to end and by crowds as it grows.
 - A list of the largest size, on the built server, with 200 readers who reload it just after an edit.
 - A single run of that size, with the longest lines, on the built server.
-- That the largest list's sheet goes back to the built server and keeps its notes, and that 50 MB sheets that are too long, too wide or stale are refused.
+- That the largest list's sheet goes back to the built server and keeps its notes, that one can reveal all of its titles, and that 60 MB sheets that are too long, too wide or stale are refused.

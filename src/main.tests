@@ -745,11 +745,11 @@ test "staff download every folder as a sheet, even from a draft" {
     file = archivist().get("/staff/aids/reed/folders.csv")
     expect file.header("content-type") == "text/csv; charset=utf-8"
     expect file.header("content-disposition").contains("reed-folders.csv")
-    expect file.body.starts_with("\u{feff}Box,Folder,Title,Dates,Restriction,Version ")
+    expect file.body.starts_with("\u{feff}Box,Folder,Title,Dates,Restriction,Note,Version ")
     expect csv.rows(file.body, ',')[1..] == [
-      ["4", "1", "Letters", "1901", "", ""],
-      ["3", "6", "Medical files", "1950", "'Closed until 2050", ""],
-      ["3", "4", "'May 1950", "1901", "", ""],
+      ["4", "1", "Letters", "1901", "", "", ""],
+      ["3", "6", "Medical files", "1950", "'Closed until 2050", "", ""],
+      ["3", "4", "'May 1950", "1901", "", "", ""],
     ]
 
     expect archivist().get("/staff/aids/hale/folders.csv").status() == 404
@@ -862,7 +862,7 @@ test "a restriction is lifted only if the upload says how many it lifts" {
   (from, to, changes, total) = each(
     ("'Closed until 2050", "", "+0 -0 ~1 lifted 4/2", "4 folders"),
     (
-      `"4","2","Medical files","undated","'Closed until 2050",""`,
+      `"4","2","Medical files","undated","'Closed until 2050","",""`,
       "",
       "+0 -1 ~0 lifted 4/2",
       "3 folders",
@@ -1152,30 +1152,37 @@ test "a note goes with its folder, and the others outlast a restart" {
   })
 }
 
-test "a sheet has no notes, and one that's uploaded untouched keeps them" {
+test "a sheet has the notes, and one that's uploaded untouched keeps them" {
   with_notes(() => {
     (sheet, before) = (sheet_of(), saved_folders())
-    expect not sheet.contains("Torn") and not sheet.contains("donor")
+    expect csv.rows(sheet, ',').map(row => row[5]) == ["Note", torn, "", "", "Ask the donor"]
     expect outcome(put_sheet(sheet, each("", "?preview=true"))) == "+0 -0 ~0"
     expect saved_folders() == before
   })
 }
 
-test "a note stays with its box and number when a sheet moves, changes or opens that row" {
+test "each folder gets its row's note, whatever was at its box and number" {
   with_notes(() => {
-    sent = sheet_of().lines()[0] + "\n4,2,Wills\n5,8,Maps\n3,9,Letters,1901\n3,8,Letters,1901"
+    sent = sheet_of().lines()[0]
+      + "\n4,2,Wills,,,Ask the donor\n5,8,Maps,,,Lost\n3,9,Letters,1901,,Torn\n3,8,Letters,1901"
     for query in ["?preview=true", "?lift=1"] {
-      expect outcome(put_sheet(sent, query)) == "+1 -1 ~1 lifted 4/2"
+      expect outcome(put_sheet(sent, query)) == "+1 -1 ~3 lifted 4/2"
     }
 
-    expect saved_notes() == ["4/2 Ask the donor", "5/8 null", "3/9 null", "3/8 {torn}"]
+    expect saved_notes() == ["4/2 Ask the donor", "5/8 Lost", "3/9 Torn", "3/8 null"]
   })
 }
 
-test "a folder that a sheet leaves out or renumbers loses its note for good" {
+fn without_row(sheet: Str, box: Int, number: Int) -> Text {
+  lines = sheet.lines().map(line => Text(line))
+  kept = lines.filter(line => not line.starts_with("{box},{number},"))
+  expect kept.size == lines.size - 1
+  kept.join("\n")
+}
+
+test "a folder that a sheet leaves out loses its note for good" {
   with_notes(() => {
-    sent = edited(sheet_of(), "3,8,Letters,1901,,", each("", "3,7,Letters,1901"))
-    expect put_sheet(sent).int_at("removed") == 1
+    expect put_sheet(without_row(sheet_of(), 3, 8)).int_at("removed") == 1
     expect put_sheet(sheet_of() + "3,8,Letters,1901").int_at("added") == 1
     expect saved_notes().filter(line => not line.ends_with(" null")) == ["4/2 Ask the donor"]
   })
@@ -1203,13 +1210,38 @@ test "a note moves with its row when a sheet changes its number or its box" {
   })
 }
 
+// The sheet as it would be with its Note column deleted.
+fn without_note_column(sheet: Str) -> Text {
+  var text = ""
+  for row in csv.rows(sheet, ',') { csv.add_exact_row(edit text, row[..5] + row[6..], ',') }
+  text
+}
+
+test "a sheet may clear a note, and may leave out the Note column only once there are none" {
+  with_folders(glass_list(), () => {
+    paths = ["/aids/reed", "/aids/reed/containers.csv"]
+    shown = paths.map(path => anonymous().get(path).body)
+    too_long = edited(sheet_of(), "Deeds,1901,,", "Deeds,1901,,{"x".repeat(201)}")
+    expect problems_with(too_long) == [`2 "Note"`]
+    for query in ["", "?preview=true"] {
+      expect outcome(put_sheet(without_note_column(sheet_of()), query)) == "409 stale_sheet"
+    }
+
+    expect saved_folders() == glass_list()
+    expect outcome(put_sheet(edited(sheet_of(), cracked, ""))) == "+0 -0 ~1"
+    expect saved_notes() == ["1/1 null", "1/2 null", "1/3 null"]
+    expect paths.map(path => anonymous().get(path).body) == shown
+    expect outcome(put_sheet(without_note_column(sheet_of()))) == "+0 -0 ~0"
+  })
+}
+
 test "a sheet is stale once a colleague has set, reworded or cleared a note" {
   with_notes(() => {
     sheet = sheet_of()
     (number, patch) = each((9, `{"note":"Lost"}`), (8, `{"note":"Lost"}`), (8, `{"note":null}`))
     expect change_folder(3, number, patch, archivist("bo")).status() == 200
     before = saved_folders()
-    for sent in [sheet, edited(sheet, "3,{number},Letters,1901,,", "")] {
+    for sent in [sheet, without_row(sheet, 3, number)] {
       expect outcome(put_sheet(sent)) == "409 stale_sheet"
     }
 
@@ -1441,7 +1473,14 @@ type Change =
   | renumber(Pick)
 
 // An archivist uploads a new download, or else one of the earlier ones, from either finding aid.
-data Upload { earlier: Pick?, edits: SheetEdits, is_preview: Bool, miscounts_lift: Bool }
+data Upload {
+  earlier: Pick?,
+  edits: SheetEdits,
+  is_preview: Bool,
+  miscounts_lift: Bool,
+  lacks_note_column: Bool = false,
+}
+
 type SheetEdit = add_rows(Entries) | change_row(Pick, Change) | delete_row(Pick) | reverse_rows
 type SheetEdits = List<SheetEdit> where it.size <= 3
 
@@ -1585,9 +1624,11 @@ fn Model.changes_to(self, sheet: Model) -> Text {
   "+{sheet.folders.size - @folders.size + removed} -{removed} ~{changed}{lifted}{revealed}"
 }
 
-// None of the model's text needs a quote or a mark.
+// None of the model's text needs a quote, and only a note with digits needs a mark.
 fn row_of(folder: Folder) -> Text {
-  "{folder.box},{folder.number},{folder.title},{folder.dates},{folder.restriction else ""}"
+  note = folder.note else ""
+  mark = if note.bytes.any(byte => byte.is_digit()) { "'" } else { "" }
+  "{folder.box},{folder.number},{folder.title},{folder.dates},{folder.restriction else ""},{mark}{note}"
 }
 
 fn Model.upload(edit self, id: Str, upload: Upload, downloads: [Download]) {
@@ -1599,14 +1640,10 @@ fn Model.upload(edit self, id: Str, upload: Upload, downloads: [Download]) {
 
   var sheet = Model { folders: from.folders }
   for step in upload.edits { sheet.edit_as_sheet(step) }
-  text = from.heading_row + sheet.folders.map(folder => "\n{row_of(folder)}").join("")
-
-  // The text has no notes, so each row ends up with the one that the list has at its place.
-  for edit row in sheet.folders {
-    row.note = none
-    for folder in @folders {
-      if folder.box == row.box and folder.number == row.number { row.note = folder.note }
-    }
+  var text = from.heading_row + sheet.folders.map(folder => "\n{row_of(folder)},").join("")
+  if upload.lacks_note_column {
+    text = without_note_column(text)
+    for edit row in sheet.folders { row.note = none }
   }
 
   changes = @changes_to(sheet)
@@ -1617,6 +1654,8 @@ fn Model.upload(edit self, id: Str, upload: Upload, downloads: [Download]) {
   } else if not saved.accept(sheet.folders) {
     "400 bad_sheet"
   } else if from.id != id or from.folders != @folders {
+    "409 stale_sheet"
+  } else if upload.lacks_note_column and @folders.any(folder => folder.note is not none) {
     "409 stale_sheet"
   } else if upload.miscounts_lift and not upload.is_preview {
     "409 lifts_restrictions"

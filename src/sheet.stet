@@ -10,6 +10,7 @@ pub table Column | heading: Str {
   title          | "Title"
   dates          | "Dates"
   restriction    | "Restriction"
+  note           | "Note"
 }
 
 // The code by which a sheet says which list it came from. It's a hash, and not the version that
@@ -22,7 +23,6 @@ pub fn version_of(id: Str, folders: [Folder]) -> Text {
   for Folder { box, number, title, dates, restriction, note } in folders {
     hash.add("\n{box}\t{number}\t{title}\t{dates}\t{restriction else ""}")
 
-    // A sheet doesn't show a note, but could remove its folder and so undo a colleague's change.
     // Having no note adds nothing, so that sheets from before there were notes are still good.
     if note is some(text) { hash.add("\t{text}") }
   }
@@ -32,11 +32,12 @@ pub fn version_of(id: Str, folders: [Folder]) -> Text {
 
 pub fn write(id: Str, folders: [Folder]) -> csv.Writer {
   // Text is :codes, since :words would let a spreadsheet turn "March 1950" into a date.
-  var sheet = csv.Writer.for_people(',', [:general, :general, :codes, :codes, :codes, :general])
+  var sheet =
+    csv.Writer.for_people(',', [:general, :general, :codes, :codes, :codes, :codes, :general])
   for column in Column.all { sheet.write_cell(column.heading) }
   sheet.write_cell("Version {version_of(id, folders)}")
-  for Folder { box, number, title, dates, restriction, note: _ } in folders {
-    sheet.write_row(["{box}", "{number}", title, dates, restriction else "", ""])
+  for Folder { box, number, title, dates, restriction, note } in folders {
+    sheet.write_row(["{box}", "{number}", title, dates, restriction else "", note else "", ""])
   }
 
   sheet

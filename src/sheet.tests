@@ -7,8 +7,9 @@ fn csv_of(folders: [Folder]) -> Text {
 
 test "text that a spreadsheet would run or change has a ' in front, in any column" {
   text = each("=1+1", "+a", "-a", "@a", "007", "1e5", "true", "1901-02", "March 1950", "3 May")
-  folder = Folder { ..letters, title: text, dates: text, restriction: text }
-  expect csv.rows(csv_of([folder]), ',')[1] == ["1", "1", "'{text}", "'{text}", "'{text}", ""]
+  folder = Folder { ..letters, title: text, dates: text, restriction: text, note: text }
+  expect csv.rows(csv_of([folder]), ',')[1]
+    == ["1", "1", "'{text}", "'{text}", "'{text}", "'{text}", ""]
 }
 
 test "lists that differ in any way have different versions" {

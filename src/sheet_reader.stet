@@ -2,7 +2,7 @@
 import csv
 import json { Json }
 import unicode
-import ./catalog { Dates, Folder, Number, Restriction, Title, max_folders }
+import ./catalog { Dates, Folder, Note, Number, Restriction, Title, max_folders }
 import ./sheet { Column }
 
 const max_problems = 100
@@ -11,7 +11,7 @@ const max_heading_shown = 500  // in bytes, since a problem repeats its column's
 // This is far wider than any spreadsheet. Without it, one line of commas could take gigabytes.
 const max_cells_in_row = 1_000_000
 
-pub data Sheet { folders: List<Folder>, version: Text? }
+pub data Sheet { folders: List<Folder>, version: Text?, has_note_column: Bool }
 
 pub data Problem { row: Int, column: Text?, message: Text }
 pub Problem is Json { writes_null = true }
@@ -33,7 +33,11 @@ pub fn read(bytes: [u8]) -> Reading {
 
   if not reader.problems.found.is_empty() { return :bad(reader.problems.found) }
   if reader.first_rows.size > max_folders { return :too_many_folders }
-  :good(Sheet { folders: reader.folders, version: reader.version.map(version => version.code) })
+  :good(Sheet {
+    folders: reader.folders,
+    version: reader.version.map(version => version.code),
+    has_note_column: reader.positions.has(:note),
+  })
 }
 
 // A line break between quotes doesn't end a row.
@@ -109,12 +113,16 @@ fn Reader.read_headings(edit self, row: Int, cells: [Text]) {
 
       @version = VersionColumn { position, heading, code: unicode.trim(code) }
     } else if not heading.is_empty() {
-      @problems.add(row, heading, "a heading must be Box, Folder, Title, Dates or Restriction")
+      @problems.add(
+        row,
+        heading,
+        "a heading must be Box, Folder, Title, Dates, Restriction or Note",
+      )
     }
   }
 
   for column in Column.all {
-    if not @positions.has(column) {
+    if column != :note and not @positions.has(column) {
       @problems.add(row, column.heading, "this heading is missing")
     }
   }
@@ -127,6 +135,8 @@ fn Reader.read_folder(edit self, row: Int, cells: [Text]) {
   dates = Dates.of(unless_empty(@cell(cells, :dates)) else "undated")
   reason = unless_empty(@cell(cells, :restriction))
   restriction = if reason is some(text) { Restriction.of(text) } else { none }
+  remark = unless_empty(@cell(cells, :note))
+  note = if remark is some(text) { Note.of(text) } else { none }
 
   if box is none { @report_unfit(row, :box) }
   if number is none { @report_unfit(row, :number) }
@@ -134,6 +144,7 @@ fn Reader.read_folder(edit self, row: Int, cells: [Text]) {
   if title is none { @report_unfit(row, :title) }
   if dates is none { @report_unfit(row, :dates) }
   if reason is not none and restriction is none { @report_unfit(row, :restriction) }
+  if remark is not none and note is none { @report_unfit(row, :note) }
 
   // The rows of a sheet that's too long are still checked, but needn't be kept.
   if @folders.size == max_folders { return }
@@ -143,11 +154,13 @@ fn Reader.read_folder(edit self, row: Int, cells: [Text]) {
     title: title else return,
     dates: dates else return,
     restriction,
+    note,
   })
 }
 
 fn Reader.cell(self, cells: [Text], column: Column) -> Text {
-  without_marks(unicode.trim(cells.get(@positions[column]) else return ""))
+  position = @positions.get(column) else return ""  // Only Note can be missing.
+  without_marks(unicode.trim(cells.get(position) else return ""))
 }
 
 // `csv.unescape_formula` drops any mark that its writer could add, in any column and to any text.
@@ -177,6 +190,7 @@ fn Reader.report_unfit(edit self, row: Int, column: Column) {
     :title => "must be one line of 1 to 500 bytes"
     :dates => "must be one line of up to 100 bytes"
     :restriction => "must be one line of up to 500 bytes"
+    :note => "must be one line of up to 200 bytes"
   })
 }
 

@@ -31,8 +31,19 @@ test "a sheet may have a byte-order mark, either line ending, spaces, and empty 
 }
 
 test "the version may be in any column and case, or left out" {
-  expect read(headings) == :good(Sheet { folders: [], version: none })
-  expect read("VERSION 0A1B," + headings) == :good(Sheet { folders: [], version: "0a1b" })
+  expect read(headings) == :good(Sheet { folders: [], version: none, has_note_column: false })
+  expect read("VERSION 0A1B," + headings)
+    == :good(Sheet { folders: [], version: "0a1b", has_note_column: false })
+}
+
+test "a note may be in any column, and is trimmed, checked and none if it's empty" {
+  longest = "é".repeat(100)
+  rows = " Torn\u{a0},1,1,A\n ,1,2,A\n{longest},1,3,A\n'May 1950,1,4,A"
+  expect folders_in(" nOTE ," + headings + rows).map(folder => Text(folder.note else "null"))
+    == ["Torn", "null", longest, "May 1950"]
+  expect problems_in("Note," + headings + "{longest}x,1,1,A\n\"a\nb\",1,2,A")
+    == ["2 Note", "3 Note"]
+  expect problems_in("Note,note," + headings) == ["1 Note"]
 }
 
 test "wrong headings are problems in their row" {
@@ -96,16 +107,16 @@ fn download(folders: [Folder]) -> Text {
   "\u{feff}{file.take_text()}"
 }
 
-data Drawn { title: Title, dates: Dates, restriction: Restriction? }
+data Drawn { title: Title, dates: Dates, restriction: Restriction?, note: Note? }
 
 test "any list is read back from its download exactly" (drawn: List<Drawn>, box: Number) {
   var folders = List<Folder>()
-  for number, Drawn { title, dates, restriction } in drawn {
-    folders.push(Folder { box, number, title, dates, restriction })
+  for number, Drawn { title, dates, restriction, note } in drawn {
+    folders.push(Folder { box, number, title, dates, restriction, note })
   }
 
   expect read(download(folders))
-    == :good(Sheet { folders, version: sheet.version_of("reed", folders) })
+    == :good(Sheet { folders, version: sheet.version_of("reed", folders), has_note_column: true })
 }
 
 // Every line of up to five of the characters that decide where a mark or a quote goes.
@@ -126,8 +137,12 @@ fn titled(titles: [Title]) -> List<Folder> {
 
 test "every awkward line is read back exactly, in any column" {
   for lines in awkward_lines().chunks(max_folders) {
-    folders = titled(lines)
-      .map(folder => Folder { ..folder, dates: folder.title, restriction: folder.title })
+    folders = titled(lines).map(folder => Folder {
+      ..folder,
+      dates: folder.title,
+      restriction: folder.title,
+      note: Note(folder.title),
+    })
 
     expect folders_in(download(folders)) == folders
   }

@@ -29,9 +29,9 @@ pub fn add_routes(edit router: http.Router<Text>) {
   router.with(http.Options { cpu: 5s }, group => {
     group.read("GET /staff/aids/:id/folders.csv", send_sheet)
 
-    // The largest list's sheet is about 45 MB. The memory is for a sheet of that size with
+    // The largest list's sheet is about 53 MB. The memory is for a sheet of that size with
     // millions of short rows, which are all checked for repeats before it's refused as too long.
-    group.with(http.Options { max_body: 50_000_000, memory: 512 << 20 }, large => {
+    group.with(http.Options { max_body: 60_000_000, memory: 512 << 20 }, large => {
       large.write("PUT /staff/aids/:id/folders.csv", take_sheet)
     })
   })

@@ -5,7 +5,7 @@ part proofs/state
 import error
 import server/saved_state { Tx }
 import server/store
-import ./catalog { Aid, AidId, Folder, Place, max_folders, without_notes }
+import ./catalog { Aid, AidId, Folder, Place, max_folders }
 import ./filing
 import ./folding { expand }
 import ./publication { Publication, as_shown, only_open }
@@ -339,23 +339,14 @@ pub fn State.remove_folder(edit self, id: Str, place: Place) {
   proof after_removing(old self, self, id, index_of(was, place) else 0)
 }
 
-// Makes the sheet's folders the whole list, with the notes that they had. `lift` has to be the
-// number of restrictions that this lifts and of hidden titles that it reveals, so that a column
-// that's cleared or sorted can't publish them by accident.
+// Makes the sheet's folders the whole list. `lift` has to be the number of restrictions that this
+// lifts and of hidden titles that it reveals, so that a column that's cleared or sorted can't
+// publish them by accident.
 pub fn State.replace_list(edit self, id: Str, sent: Sheet, lift: Int) -> Changes {
   spec was = old @saved_list(id)
   claim if succeeds { @saved_list(id) == sent.folders }
   claim if succeeds {
-    without_notes(@saved_list(id)) == without_notes(sent.folders) and upload.began_as(sent, id, was)
-  }
-
-  claim if succeeds {
-    every folder in @saved_list(id) { upload.has_note_from(was, folder) }
-  }
-
-  // A sheet that nobody has edited loses nothing, although it has no notes.
-  claim if succeeds and upload.has_no_repeats(was) and sent.folders == without_notes(was) {
-    @saved_list(id) == was
+    upload.began_as(sent, id, was) and upload.shows_notes(sent, was)
   }
 
   claim if succeeds {
@@ -390,15 +381,13 @@ pub fn State.replace_list(edit self, id: Str, sent: Sheet, lift: Int) -> Changes
     )
   }
 
-  folders = upload.with_notes_from(list, sent.folders)
-
   // Saving the same list again could renumber its rows, and have its pages rendered again.
-  if folders == list { return changes }
+  if sent.folders == list { return changes }
 
   _ = @folders.remove_range(:under(id))
   proof other_lists_are_kept(old self, self, id)
   proof only_one_layout(self, id, [], [])
-  @add_folders(id, folders, none)
+  @add_folders(id, sent.folders, none)
   changes
 }
 

@@ -1,7 +1,7 @@
 // What a sheet would do to a list, and whether it may.
 import error
 import json { Json }
-import ./catalog { Folder, Number, Place, Title, without_notes }
+import ./catalog { Folder, Number, Place, Title }
 import ./sheet
 import ./sheet_reader { Sheet }
 
@@ -46,28 +46,6 @@ pub spec fn revealed_rows(was: [Folder], now: [Folder]) -> [Revealed] {
     .map(row => Revealed { box: row.box, number: row.number, title: row.title })
 }
 
-spec fn is_same_place(one: Folder, other: Folder) -> Bool {
-  one.box == other.box and one.number == other.number
-}
-
-// Whether this folder has the note that `was` has at its box and number, or none if it's new.
-pub spec fn has_note_from(was: [Folder], folder: Folder) -> Bool {
-  if was.any(earlier => is_same_place(earlier, folder)) {
-    any earlier in was {
-      is_same_place(earlier, folder) and earlier.note == folder.note
-    }
-  } else {
-    folder.note is none
-  }
-}
-
-// The table's unique index checks this at each change.
-pub spec fn has_no_repeats(list: [Folder]) -> Bool {
-  every j in 0..list.size {
-    every i in 0..j { not is_same_place(list[i], list[j]) }
-  }
-}
-
 pub spec fn began_as(sent: Sheet, id: Str, list: [Folder]) -> Bool {
   if sent.version is some(version) {
     version == sheet.version_of(id, list)
@@ -76,9 +54,15 @@ pub spec fn began_as(sent: Sheet, id: Str, list: [Folder]) -> Bool {
   }
 }
 
-// Fails unless the sheet began as `list`, since it could then undo a colleague's change.
+// Whether the sheet has a column for any notes that `list` has.
+pub spec fn shows_notes(sent: Sheet, list: [Folder]) -> Bool {
+  sent.has_note_column or list.all(folder => folder.note is none)
+}
+
+// Fails unless the sheet began as `list`, since it could then undo a colleague's change. So could
+// one that leaves out the notes.
 pub fn preview(id: Str, list: [Folder], sent: Sheet) -> Changes {
-  claim succeeds == began_as(sent, id, list)
+  claim succeeds == (began_as(sent, id, list) and shows_notes(sent, list))
   claim if succeeds { result.lifted == lifted_places(list, sent.folders) }
   claim if succeeds { result.revealed == revealed_rows(list, sent.folders) }
 
@@ -91,28 +75,11 @@ pub fn preview(id: Str, list: [Folder], sent: Sheet) -> Changes {
     }
   }
 
-  folders = with_notes_from(list, sent.folders)
-  prove every i in 0..folders.size { without_notes(folders)[i] == without_notes(sent.folders)[i] }
-  prove every folder in list {
-    is_closed_in(folders, folder) == is_closed_in(sent.folders, folder)
+  if not sent.has_note_column and list.any(folder => folder.note is not none) {
+    fail stale("a sheet with no Note column is only taken by a list with no notes")
   }
 
-  compare(list, folders)
-}
-
-// A sheet has no notes, so each of its rows gets the one that's at its box and number in `list`.
-pub fn with_notes_from(list: [Folder], rows: [Folder]) -> List<Folder> {
-  claim without_notes(result) == without_notes(rows)
-  claim every folder in result { has_note_from(list, folder) }
-
-  // A sheet that nobody has edited loses nothing.
-  claim if has_no_repeats(list) and rows == without_notes(list) { result == list }
-
-  indexes = by_place(list)
-  rows.map(row => Folder {
-    ..row,
-    note: if indexes.get(place_of(row)) is some(at) { list[at].note } else { none },
-  })
+  compare(list, sent.folders)
 }
 
 fn stale(take reason: error.Sentence) -> error.Error { error.conflict(reason, code: "stale_sheet") }

@@ -6,8 +6,13 @@ fn open(number: catalog.Number) -> Folder {
 
 fn closed(number: catalog.Number) -> Folder { Folder { ..open(number), restriction: "Closed" } }
 
-test "a folder is changed if its title, dates or restriction differ, and not if it's moved" {
-  edited = each(Folder { ..open(1), title: "Maps" }, Folder { ..open(1), dates: "1902" }, closed(1))
+test "a folder is changed if its title, dates, restriction or note differ, and not if it's moved" {
+  edited = each(
+    Folder { ..open(1), title: "Maps" },
+    Folder { ..open(1), dates: "1902" },
+    closed(1),
+    Folder { ..open(1), note: "Torn" },
+  )
   expect compare([open(1), open(2), closed(3)], [closed(3), edited, open(2)])
     == Changes { added: 0, removed: 0, changed: 1, lifted: [], revealed: [] }
 }

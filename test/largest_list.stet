@@ -167,30 +167,67 @@ fn expect_upload(staff: web.Client, sheet: Str, status: Int, wanted: Str) {
   }
 }
 
-// Returns the list as it should now be, with each note still on its folder.
-fn reverse_largest_sheet(staff: web.Client) -> List<Folder> {
+const no_changes = `{"added":0,"removed":0,"changed":0,"lifted":[],"revealed":[]}`
+
+fn add_sheet_list(staff: web.Client, folders: [Folder]) {
   _ = staff.post("/staff/aids", :json(`{"id":"sheet","title":"Sheet"}`))
-  folders = List.filled_by(folder_count, folder_in_sheet)
   for batch in folders.chunks(batch_size) {
     _ = staff.post("/staff/aids/sheet/folders", :json(json.encode(Batch { folders: copy batch })))
   }
+}
+
+// A list of nothing but quotes goes back untouched. Then each of its folders is opened in another
+// box, which gets the longest reply.
+fn check_quotes_alone(staff: web.Client) {
+  line = "\"".repeat(500)
+  folders = List.filled_by(folder_count, number => Folder {
+    box: 1,
+    number,
+    title: line,
+    dates: line[..100],
+    restriction: line,
+    note: line[..200],
+  })
+
+  add_sheet_list(staff, folders)
+  sheet = fetch(staff, sheet_path)
+  if sheet.size <= 50_000_000 { panic("the sheet is too small to try the limit") }
+  expect_upload(staff, sheet, 200, no_changes)
+  check_sheet_list(staff, folders)
+
+  var opened = "{sheet.lines()[0]}\n"
+  for number in 0..folder_count {
+    csv.add_exact_row(edit opened, ["2", "{number}", line, line[..100], "", line[..200]], ',')
+  }
+
+  upload = web.Request {
+    method: "PUT",
+    body: :bytes("text/csv", opened),
+    timeout: 30s,
+    max_body: 100 << 20,
+  }
+
+  reply = staff.request("{sheet_path}?lift={2 * folder_count}", upload).text()
+  if reply.count(json.quote(line)) != folder_count { panic("the revealed titles are wrong") }
+  _ = staff.request("/staff/aids/sheet", web.Request { method: "DELETE" })
+}
+
+// Returns the list as it should now be, with each note still on its folder.
+fn reverse_largest_sheet(staff: web.Client) -> List<Folder> {
+  folders = List.filled_by(folder_count, folder_in_sheet)
+  add_sheet_list(staff, folders)
 
   var lines = fetch(staff, sheet_path).lines().map(line => Text(line))
   lines[1..].reverse()
-  expect_upload(
-    staff,
-    lines.join("\r\n"),
-    200,
-    `{"added":0,"removed":0,"changed":0,"lifted":[],"revealed":[]}`,
-  )
+  expect_upload(staff, lines.join("\r\n"), 200, no_changes)
   folders.reversed()
 }
 
 fn check_refused_sheets(staff: web.Client) {
   expect_upload(staff, fetch(staff, sheet_path) + "1,1,Letters", 409, "list_full")
 
-  // These are the costliest sheets of up to 50 MB: the most folders, cells and heading.
-  limit = 50_000_000
+  // These are the costliest sheets of up to 60 MB: the most folders, cells and heading.
+  limit = 60_000_000
   var many = Text(headings), count = 0
   while many.size < limit - 20 {
     many.add("\n{count % 1_000},{count / 1_000},a")
@@ -221,6 +258,7 @@ fn main() {
   _ = staff.request("/staff/aids/big", web.Request { method: "DELETE" })
   check_longest_run(staff, reader)
 
+  check_quotes_alone(staff)
   reversed = reverse_largest_sheet(staff)
   check_sheet_list(staff, reversed)
   _ = exec.stop(server, :kill, 0s)
