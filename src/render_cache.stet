@@ -43,14 +43,15 @@ pub fn fit_to_memory(incoming: Size = 0) {
   in_use = runtime.read(:memory_long_lived) else return
 
   // Past three quarters of the limit, the server refuses writes and large reads.
-  Rendered.fit(limit / 4 * 3 - in_use, incoming)
+  spare = (limit / 4 * 3).checked_sub(in_use) else panic("neither size is negative")
+  Rendered.fit(spare, incoming)
 }
 
 // Limits the cache to a quarter of the room that there would be without it. The rest is for
 // requests, since rendering a page or saving a sheet takes several times its size. `spare` is the
 // room that's left now, which is negative if too much is in use.
 pub fn Entries.fit(edit self, spare: Int, incoming: Size) {
-  held = @by_key.max_weight - @by_key.free_weight
-  room = i128(spare) + held + incoming
+  held = i128(@by_key.max_weight) - i128(@by_key.free_weight)
+  room = held + spare + incoming
   @by_key.set_limits(max_entries, Int((room / 4).clamp(0, max_bytes)))
 }

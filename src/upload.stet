@@ -123,16 +123,8 @@ fn revealed(was: [Folder], now: [Folder]) -> List<Revealed> {
 fn hidden_titles(list: [Folder]) -> Set<Title> {
   claim every title: Title { result.has(title) == hides_title(list, title) }
 
-  var titles = Set<Title>()
-  for folder in list {
-    if folder.restriction is not none { titles.add(folder.title) }
-  }
-
-  for folder in list {
-    if folder.restriction is none { _ = titles.swap_remove(folder.title) }
-  }
-
-  titles
+  shown = Set.of(list.filter(folder => folder.restriction is none).map(folder => folder.title))
+  Set.of(list.filter(folder => not shown.has(folder.title)).map(folder => folder.title))
 }
 
 fn by_place(folders: [Folder]) -> Map<Place, Int> {
