@@ -1,6 +1,7 @@
 // Fills an archive on the built server, reads it and restricts its folders. Each of these panics if
 // a request is refused. The finding aids are numbered, and their ids are c0, c1 and so on.
 import json
+import tasks
 import web
 import ./built
 
@@ -33,6 +34,23 @@ pub fn page(aid: Int) -> Text { fetch("/aids/c{aid}") }
 pub fn restrict(aid: Int, number: Int) {
   patch = web.Request { method: "PATCH", body: :json(`{"restriction":"Closed until 2050"}`) }
   _ = expect_status(built.archivist(), "/staff/aids/c{aid}/boxes/1/folders/{number}", patch, 200)
+}
+
+// Restricts the first folders of a list, while a crowd keeps asking for every page. The crowd is
+// too large for the server, so it doesn't matter here which of them are told to try again.
+pub fn restrict_in_crowd(aid: Int, aid_count: Int) {
+  reader_count = 100
+  tasks.each_index(reader_count + 1, reader => {
+    for turn in 0..10 {
+      if reader == reader_count {
+        _ = tasks.sleep(100ms)
+        restrict(aid, turn + 1)
+      } else {
+        path: Url = "/aids/c{(reader * 10 + turn) % aid_count}"
+        _ = built.reader().send(path, web.Request { status_only: true })
+      }
+    }
+  })
 }
 
 fn fetch(path: Url) -> Text {
