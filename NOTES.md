@@ -39,7 +39,7 @@
 - On a page, a row's dates start closed if they have more than 12 lines, however many folders those cover.
 - The page always shows a run as one row. So does the public download, unless the run's Location or Dates would be over 32,000 bytes of UTF-8, with a line break as one and before any ' marks. It then has a row for each 250 open folders, and one for the rest. Each has the run's title, and is written like any row, from just its own folders.
 - Excel's limit outranks those numbers. Dates such as "1901,-02" get a ' inside the cell, so a run that Excel couldn't hold with its marks is split too, and a row that still doesn't fit is cut after 125 folders.
-- In the public download, a cell that a spreadsheet could run as a formula gets a ' in front, and so does a title that it would take for a number. Dates aren't marked as text.
+- In the public download, a cell that a spreadsheet could run as a formula gets a ' in front, and so does a title that it would take for a number. Dates aren't marked as text, and nor are titles that look like dates.
 - The front page files titles word by word, ignoring case, accents and punctuation. A dash or a slash counts as a space. A leading "The" counts, and digits are compared one at a time, so "Ward 10" comes before "Ward 2".
 - Lists of finding aids have up to 200 to a page.
 
@@ -50,6 +50,7 @@
 - A title, dates, a restriction or a note gets a ' in front if it could run as a formula, is "true" or "false", or has any of the digits 0 to 9 and isn't a plain number such as 1901. One also goes inside a cell where a formula could begin, as in "a,'-b".
 - An upload drops just the marks that a download could have added. So "'Tis" and "'49" keep theirs, but "'20s songs" loses it unless it's typed with two.
 - An upload is text/csv, or gets 415. It's UTF-8 with commas, may have a byte-order mark, and has lines that end in CR LF or LF. A quote inside an unquoted cell isn't CSV, and nor is a row of over a million cells, which no spreadsheet has.
+- A sheet that was cut short before it was sent is taken as whole, so its missing rows are removed.
 - The headings are the first row that isn't empty. All but Note are needed. None may be there twice, and they may be in any order and case. Any other but one version is refused, as is text under the version or under no heading. "Version" with no code isn't a version.
 - Spaces of any kind around a cell are dropped, empty rows are skipped, and a short row's missing cells are empty. Empty Dates are "undated", and an empty Restriction is open. A Box or a Folder is just digits.
 - `added`, `removed` and `changed` match folders by box and number, so a renumbered folder is removed and added, and a moved one isn't counted. A different note counts in `changed`. `lifted` has each restricted folder that the sheet opens or leaves out, in the old list's order.

@@ -9,6 +9,8 @@ An HTTP service that publishes an archive's finding aids, as web pages and as CS
 
 `STAFF_TOKENS` has a `name:token` pair for each archivist, with commas between them. `HOST` and `PORT` say where to listen (127.0.0.1 and 8080), `HOSTS` lists the site's public names, and `DATA` is the folder for its data (data/). Serve it through an HTTPS proxy, with `STET_BEHIND_PROXY=https`, so that tokens aren't sent in the clear.
 
+**Make backups** of the data folder, and keep them on another machine, since it's the archive's only copy. Copy it while the server is stopped, or use the out/backup that `stet deploy backup` writes for a release, which copies a running one. After the first start, **set `DATA_THERE=1`**. The server then refuses to start if that folder is lost or mistyped, where it would otherwise serve an empty archive. `/healthz` doesn't notice a lost folder.
+
 While it runs, enter a finding aid and publish it:
 
     auth='Authorization: Bearer [REDACTED]'
@@ -28,7 +30,7 @@ A run that's too long for a cell in Excel is one row on the page, and several in
 
 Titles that only look the same don't fold, as when one has a zero-width space, or an é that's typed as two characters.
 
-A spreadsheet may misread that download's dates, such as "1901-02", unless the Dates column is imported as text.
+A spreadsheet may misread that download's dates, such as "1901-02", and titles that look like dates, such as "March 1950", unless the Dates and Title columns are imported as text.
 
 ## How much memory it needs
 
@@ -103,7 +105,7 @@ Any other address outside `/staff` gets the Not found page.
 | `PATCH`, `DELETE /staff/aids/ID/boxes/BOX/folders/NUMBER` | Changes the fields that are sent, or removes the folder |
 | `GET`, `PUT /staff/aids/ID/folders.csv` | Downloads the list as a sheet, or replaces it with one. `PUT` takes `?preview=true` and `?lift=N` |
 
-A refusal has an `error` code and a `message`. Only a sheet can be previewed, and a write with an option that its route doesn't take gets 400 and saves nothing. Reads ignore unknown options. A write that repeats an `Idempotency-Key` header within a day is done only once. NOTES.md has the limits and the smaller rules.
+A refusal has an `error` code and a `message`. Only a sheet can be previewed, and a write with an option that its route doesn't take gets 400 and saves nothing. Reads ignore unknown options. A write that repeats an `Idempotency-Key` header within a day is done only once. If its reply was over 1 MB, as a long `revealed` can be, the repeat gets 409 `already_done`. NOTES.md has the limits and the smaller rules.
 
 ## What's proved
 
