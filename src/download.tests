@@ -1,8 +1,7 @@
-import ./catalog { Aid, Dates, Folder, Title }
-import ./pages
-import ./reading { Row, Step }
-
-const papers = Aid { title: "Papers", description: "", is_published: true }
+import ./catalog { Dates, Folder, Title }
+import ./helpers/reading { Row }
+import ./helpers/samples { Step, open, papers }
+import ./pages { page_of }
 
 fn csv_of(folders: [Folder]) -> Text {
   var sheet = container_list(publication.of(papers, folders))
@@ -14,13 +13,13 @@ fn read_back(folders: [Folder]) -> List<Folder> {
 }
 
 test "a download expands to the open folders" (steps: List<Step>, title: Title, dates: Dates) {
-  folders = reading.drawn_list(steps, title, dates)
+  folders = samples.drawn_list(steps, title, dates)
   expect read_back(folders) == folders.filter(folder => folder.restriction is none)
 }
 
 test "text that a spreadsheet would run or change is read back exactly" {
   text = each("=1+1", "'=1+1", "a, \"b\"; =c", "007", "1950-06", "'", "Box 1, folder 1: 1901")
-  odd = Folder { box: 1, number: 1, title: text, dates: text, restriction: none }
+  odd = open(1, 1, text, text)
   for folders in [
     [odd, Folder { ..odd, number: 2 }],
     [odd, Folder { ..odd, number: 2, dates: "1" }],
@@ -32,34 +31,34 @@ test "text that a spreadsheet would run or change is read back exactly" {
 
 test "a title that a spreadsheet would take for a number is marked as text" {
   title = each("007", "1e5")
-  folder = Folder { box: 1, number: 1, title, dates: "1901", restriction: none }
+  folder = open(1, 1, title)
   expect csv.rows(csv_of([folder]), ',')[1][0] == "'{title}"
 }
 
 test "ordinary dates are written as they are" {
   dates = each("1901", "1901-1905", "1901–1905", "circa 1920", "undated")
-  folder = Folder { box: 1, number: 1, title: "Letters", dates, restriction: none }
+  folder = open(1, 1, dates: dates)
   expect csv.rows(csv_of([folder]), ',')[1] == ["Letters", "Box 1, folder 1", dates, "1"]
 }
 
 test "a byte-order mark at the start of a cell is kept" {
-  odd = Folder { box: 1, number: 1, title: "\u{feff}a", dates: "\u{feff}a", restriction: none }
+  odd = open(1, 1, "\u{feff}a", "\u{feff}a")
   expect read_back([odd]) == [odd]
 }
 
 const excel_limit = 32_767
 
 test "a long run's Dates fit in Excel" {
-  expect reading.longest_cell(csv_of(reading.boxes_by_day())) <= excel_limit
+  expect reading.longest_cell(csv_of(samples.boxes_by_day())) <= excel_limit
 }
 
 test "a long run's Location fits in Excel" {
-  expect reading.longest_cell(csv_of(reading.odd_numbered())) <= excel_limit
+  expect reading.longest_cell(csv_of(samples.odd_numbered())) <= excel_limit
 }
 
 // Folders whose dates take turns, and get a ' before each = in the download.
 fn heavily_marked(count: Size) -> List<Folder> {
-  List.filled_by(count, i => reading.correspondence(1, 100 + i, [",=", ";="][i % 2].repeat(50)))
+  List.filled_by(count, i => open(1, 100 + i, dates: [",=", ";="][i % 2].repeat(50)))
 }
 
 test "Dates of under 32,000 bytes still fit in Excel once their ' marks are added" {
@@ -71,34 +70,33 @@ fn counts_of(folders: [Folder]) -> List<Text> {
 }
 
 test "only a row that its marks make too long is cut after 125 folders" {
-  plain = List.filled_by(300, i => reading.correspondence(2, i, "{i}"))
+  plain = List.filled_by(300, i => open(2, i, dates: "{i}"))
   expect counts_of(heavily_marked(200)) == ["125", "75"]
   expect counts_of(heavily_marked(250) + plain) == ["125", "125", "250", "50"]
 }
 
 test "a marked cell may have just as many characters as Excel holds" {
-  start = heavily_marked(192) + [reading.correspondence(2, 1, "1901")]
+  start = heavily_marked(192) + [open(2, 1)]
   room = excel_limit - reading.longest_cell(csv_of(start)) - "\nBox 2, folder 2: ".size
 
   // Excel counts an é as one character, though it's two bytes.
-  fitting = start + [reading.correspondence(2, 2, "é" + "a".repeat(room - 1))]
+  fitting = start + [open(2, 2, dates: "é" + "a".repeat(room - 1))]
   expect reading.longest_cell(csv_of(fitting)) == excel_limit and counts_of(fitting) == ["194"]
 
   // It counts this calendar as two.
-  too_long = start + [reading.correspondence(2, 2, "📅" + "a".repeat(room - 1))]
+  too_long = start + [open(2, 2, dates: "📅" + "a".repeat(room - 1))]
   expect counts_of(too_long) == ["125", "69"]
 }
 
 test "a Location may have 32,000 bytes" {
   // Each of these takes 20 bytes with its "; ", and the last segment takes 20 or 21.
-  start = List.filled_by(1_599, i => reading.correspondence(100 + i % 100, 10 + i / 100, "1901"))
-  expect counts_of(start + [reading.correspondence(999, 9_999, "1901")]) == ["1600"]
-  expect counts_of(start + [reading.correspondence(999, 10_000, "1901")])
-    == ["250", "250", "250", "250", "250", "250", "100"]
+  start = List.filled_by(1_599, i => open(100 + i % 100, 10 + i / 100))
+  expect counts_of(start + [open(999, 9_999)]) == ["1600"]
+  expect counts_of(start + [open(999, 10_000)]) == ["250", "250", "250", "250", "250", "250", "100"]
 }
 
 test "each row of a split run writes its dates by its own folders" {
-  folders = reading.odd_numbered() + [reading.correspondence(2, 1, "1902")]
+  folders = samples.odd_numbered() + [open(2, 1, dates: "1902")]
   rows = reading.rows_of_download(csv_of(folders))
   expect rows.size == 9 and rows[..8].all(row => row.dates == ["1901"])
   expect rows[8].dates == ["1902"]
@@ -151,10 +149,6 @@ fn long_list(stretches: [Stretch]) -> List<Folder> {
   }
 
   folders
-}
-
-fn page_of(folders: [Folder]) -> Text {
-  pages.finding_aid("reed", publication.of(papers, folders)).into_text()
 }
 
 // The rows that the download should have for one of the page's. Each is what a page would show of

@@ -8,7 +8,8 @@ import server/request_search
 import server/scenarios { Reply, TestClient, anonymous, as_user, kill, power_loss, start }
 import server/two_worlds
 import ./catalog { Dates, Folder, Note, Number, Place, Title }
-import ./reading { Row, correspondence }
+import ./helpers/reading { Row }
+import ./helpers/samples { open, restricted }
 import ./render_cache { Rendered }
 
 with scenarios
@@ -83,10 +84,6 @@ test "staff read back a finding aid as they entered and changed it, up to its li
   })
 }
 
-fn letters(box: Number, number: Number, title: Title = "Letters") -> Folder {
-  Folder { box, number, title, dates: "1901", restriction: none }
-}
-
 data Batch is json.Json { folders: List<Folder>, before: Place? = none }
 
 fn add_folders(
@@ -111,31 +108,29 @@ fn with_folders(folders: [Folder], scene: fn()) {
 }
 
 test "folders stay in the order given, and more can be put in among them" {
-  with_folders([letters(9, 1), letters(1, 1), letters(1, 4)], () => {
-    expect add_folders([letters(1, 2), letters(1, 3)], Place { box: 1, number: 4 }).int_at("added")
-      == 2
-    expect add_folders([letters(2, 1)]).status() == 201
+  with_folders([open(9, 1), open(1, 1), open(1, 4)], () => {
+    expect add_folders([open(1, 2), open(1, 3)], Place { box: 1, number: 4 }).int_at("added") == 2
+    expect add_folders([open(2, 1)]).status() == 201
     expect saved_folders().map(folder => "{folder.box}/{folder.number}").join(" ")
       == "9/1 1/1 1/2 1/3 1/4 2/1"
   })
 }
 
 test "a refused batch saves none of its folders" {
-  with_folders([letters(1, 1)], () => {
-    expect add_folders([letters(1, 2), letters(1, 1)], Place { box: 1, number: 1 })
-        .text_at("message")
+  with_folders([open(1, 1)], () => {
+    expect add_folders([open(1, 2), open(1, 1)], Place { box: 1, number: 1 }).text_at("message")
       == "box 1, folder 1 would be listed twice"
-    expect add_folders([letters(1, 2), letters(1, 2)]).text_at("error") == "folder_taken"
-    expect add_folders([letters(1, 2)], Place { box: 7, number: 7 }).text_at("field") == "before"
+    expect add_folders([open(1, 2), open(1, 2)]).text_at("error") == "folder_taken"
+    expect add_folders([open(1, 2)], Place { box: 7, number: 7 }).text_at("field") == "before"
     expect archivist().post("/staff/aids/hale/folders", `{"folders":[]}`).status() == 404
-    expect saved_folders() == [letters(1, 1)]
+    expect saved_folders() == [open(1, 1)]
   })
 }
 
 test "a request may have up to 2 MB" {
   with_folders([], () => {
     for (padding, status) in [(2_100_000, 413), (1_990_000, 201)] {
-      body = json.encode(Batch { folders: [letters(1, 1)] }) + " ".repeat(padding)
+      body = json.encode(Batch { folders: [open(1, 1)] }) + " ".repeat(padding)
       expect archivist().post("/staff/aids/reed/folders", body).status() == status
     }
   })
@@ -150,13 +145,13 @@ test "a folder has to say whether it's restricted" {
 
     body = `{"folders":[{"box":1,"number":1,"title":"Letters","restriction":null}]}`
     expect archivist().post("/staff/aids/reed/folders", body).status() == 201
-    expect saved_folders() == [Folder { ..letters(1, 1), dates: "undated" }]
+    expect saved_folders() == [open(1, 1, dates: "undated")]
   })
 }
 
 test "when two archivists add the same folder at once, one batch is saved, and whole" {
   with_folders([], () => {
-    batches: List<List<Folder>> = [[letters(1, 1), letters(1, 2)], [letters(2, 1), letters(1, 2)]]
+    batches: List<List<Folder>> = [[open(1, 1), open(1, 2)], [open(2, 1), open(1, 2)]]
     statuses = simulate(only: [], () => tasks.map_index(2, i => {
       add_folders(batches[i], by: archivist(["ann", "bo"][i])).status()
     }))
@@ -169,24 +164,20 @@ test "when two archivists add the same folder at once, one batch is saved, and w
 // This runs many times, each with a different fault: a crash, a power loss, a full disk or a failed
 // sync, at each write and sync in turn.
 test "whatever fails, a batch is saved whole or not at all, and a retry saves it once" {
-  with_folders([letters(1, 3)], () => {
+  with_folders([open(1, 3)], () => {
     ann = archivist().with_header("idempotency-key", "batch")
-    (batch, before) = ([letters(1, 1), letters(1, 2)], Place { box: 1, number: 3 })
-    whole: List<Folder> = [letters(1, 1), letters(1, 2), letters(1, 3)]
+    (batch, before) = ([open(1, 1), open(1, 2)], Place { box: 1, number: 3 })
+    whole: List<Folder> = [open(1, 1), open(1, 2), open(1, 3)]
     reply = simulate(() => add_folders(batch, before, ann))
     saved = saved_folders()
-    expect saved == whole or (saved == [letters(1, 3)] and reply.end is not :status(201))
+    expect saved == whole or (saved == [open(1, 3)] and reply.end is not :status(201))
     expect add_folders(batch, before, ann).status() == 201
     expect saved_folders() == whole
   })
 }
 
-fn restricted(box: Number, number: Number, title: Title = "Medical files") -> Folder {
-  Folder { box, number, title, dates: "1950", restriction: "Closed until 2050" }
-}
-
 test "a page has the open folders, folded and counted" {
-  folders = [letters(3, 4), letters(3, 5), restricted(3, 6), letters(4, 1), letters(4, 2, "Maps")]
+  folders = [open(3, 4), open(3, 5), restricted(3, 6), open(4, 1), open(4, 2, "Maps")]
   with_folders(folders, () => {
     shown = anonymous().get("/aids/reed")
     expect shown.status() == 200 and shown.header("content-type").starts_with("text/html")
@@ -260,15 +251,15 @@ test "what staff write isn't taken for markup" {
   with_server(() => {
     _ = archivist()
       .post("/staff/aids", `{"id":"reed","title":"<b>","description":"<b>","is_published":true}`)
-    odd = Folder { ..letters(1, 1, "<b>"), dates: "<b>" }
-    _ = add_folders([odd, letters(1, 2, "<b>"), Folder { ..odd, number: 3, title: "Maps" }])
+    odd = open(1, 1, "<b>", "<b>")
+    _ = add_folders([odd, open(1, 2, "<b>"), Folder { ..odd, number: 3, title: "Maps" }])
     body = anonymous().get("/aids/reed").body
     expect not body.contains("<b>") and body.count("&lt;b&gt;") == 6
   })
 }
 
 test "the page links to a download that has the same rows" {
-  folders = [letters(3, 4), letters(3, 5), restricted(3, 6), letters(4, 1), letters(4, 2, "Maps")]
+  folders = [open(3, 4), open(3, 5), restricted(3, 6), open(4, 1), open(4, 2, "Maps")]
   with_folders(folders, () => {
     expect anonymous().get("/aids/reed").body.contains(`href="/aids/reed/containers.csv"`)
     file = anonymous().get("/aids/reed/containers.csv")
@@ -296,10 +287,9 @@ fn only_row() -> Row {
 }
 
 test "neighbors with the same dates share a line, and dates that come back get a new one" {
-  folders = [(3, 8, "1901"), (3, 9, "1901"), (4, 1, "1901"), (4, 2, "1902"), (4, 3, "1901")]
-  with_folders(folders.map(((box, number, dates)) => correspondence(box, number, dates)), () => {
+  with_folders([open(3, 8), open(3, 9), open(4, 1), open(4, 2, dates: "1902"), open(4, 3)], () => {
     expect only_row() == Row {
-      title: "Correspondence",
+      title: "Letters",
       location: "Box 3, folders 8–9; Box 4, folders 1–3",
       dates: [
         "Box 3, folders 8–9; Box 4, folder 1: 1901",
@@ -312,13 +302,7 @@ test "neighbors with the same dates share a line, and dates that come back get a
 }
 
 test "a restricted folder's dates don't end a line" {
-  folders = [
-    correspondence(1, 1, "1901"),
-    restricted(1, 2, "Correspondence"),
-    correspondence(1, 3, "1901"),
-    correspondence(1, 4, "1902"),
-  ]
-
+  folders = [open(1, 1), restricted(1, 2, "Letters"), open(1, 3), open(1, 4, dates: "1902")]
   with_folders(folders, () => {
     row = only_row()
     expect row.count == "3"
@@ -327,7 +311,7 @@ test "a restricted folder's dates don't end a line" {
 }
 
 test "70 boxes that are dated a year to a box have 70 lines" {
-  with_folders(reading.boxes_by_year(70), () => {
+  with_folders(samples.boxes_by_year(70), () => {
     row = only_row()
     expect row.count == "1400"
     expect row.dates == List.filled_by(70, i => "Box {1 + i}, folders 1–20: {1901 + i}")
@@ -345,11 +329,11 @@ fn shows_in_both(text: Str) -> Bool {
 }
 
 test "a long run is one row on the page, and rows of 250 open folders in the download" {
-  with_folders(reading.boxes_by_day(), () => {
+  with_folders(samples.boxes_by_day(), () => {
     expect page_rows().map(row => row.count) == ["1400"]
     rows = download_rows()
     expect rows.map(row => row.count) == ["250", "250", "250", "250", "250", "150"]
-    expect rows.flat_map(reading.folders_in) == reading.boxes_by_day()
+    expect rows.flat_map(reading.folders_in) == samples.boxes_by_day()
     expect rows[0].location.ends_with("Box 13, folders 1–10")
     expect rows[0].dates.last() == "Box 13, folder 10: 1901-09-07"
     expect rows[1].location.starts_with("Box 13, folders 11–20")
@@ -366,7 +350,7 @@ test "a long run is one row on the page, and rows of 250 open folders in the dow
 }
 
 test "a run is split for its Location too, and each row shows shared dates once" {
-  with_folders(reading.odd_numbered(), () => {
+  with_folders(samples.odd_numbered(), () => {
     expect page_rows().map(row => row.count) == ["2000"]
     rows = download_rows()
     expect rows.size == 8 and rows.all(row => row.count == "250" and row.dates == ["1901"])
@@ -376,8 +360,8 @@ test "a run is split for its Location too, and each row shows shared dates once"
 }
 
 test "a run whose Dates have 32,000 bytes is one row, and with a byte more it's two" {
-  folders = List.filled_by(266, i => correspondence(1, 100 + i, ["a", "b"][i % 2].repeat(100)))
-  with_folders(folders + [correspondence(1, 366, "a".repeat(61))], () => {
+  folders = List.filled_by(266, i => open(1, 100 + i, dates: ["a", "b"][i % 2].repeat(100)))
+  with_folders(folders + [open(1, 366, dates: "a".repeat(61))], () => {
     row = only_row()
     expect row.count == "267" and row.dates.join("\n").size == 32_000
 
@@ -389,7 +373,7 @@ test "a run whose Dates have 32,000 bytes is one row, and with a byte more it's 
 }
 
 test "a restriction shows at once, and lasts until it's lifted" {
-  with_folders([letters(1, 1), letters(1, 2), letters(1, 3)], () => {
+  with_folders([open(1, 1), open(1, 2), open(1, 3)], () => {
     expect shows_in_both("Box 1, folders 1–3")
     expect change_folder(1, 2, `{"restriction":"Closed"}`).status() == 200
     expect shows_in_both("Box 1, folder 1; Box 1, folder 3")
@@ -418,7 +402,7 @@ fn field_limits() -> List<(Text, List<Text>, List<Text>)> {
 test "a folder has the same limits whether it's added or changed" {
   with_folders([], () => {
     (field, allowed, refused) = each(field_limits())
-    usual = json.encode(letters(1, 1))
+    usual = json.encode(open(1, 1))
     for value in allowed + refused {
       old_member = "\"{field}\":{json.parse(usual).at(field).json()}"
       folder = usual.replace(old_member, "\"{field}\":{value}")
@@ -426,7 +410,7 @@ test "a folder has the same limits whether it's added or changed" {
       expect added.status() == if allowed.has(value) { 201 } else { 400 }
       expect_only_then_remove(if allowed.has(value) { folder } else { none })
 
-      expect add_folders([letters(1, 1)]).status() == 201
+      expect add_folders([open(1, 1)]).status() == 201
       changed = change_folder(1, 1, "\{\"{field}\":{value}}")
       expect changed.status() == if allowed.has(value) { 200 } else { 400 }
       expect_only_then_remove(if allowed.has(value) { folder } else { usual })
@@ -444,19 +428,19 @@ fn expect_only_then_remove(wanted: Str?) {
 }
 
 test "an edit doesn't undo a restriction that's made at the same time" {
-  with_folders([letters(1, 1)], () => {
+  with_folders([open(1, 1)], () => {
     patches = [`{"restriction":"Closed"}`, `{"title":"Diary"}`]
     statuses = simulate(only: [], () => tasks.map_index(2, i => {
       change_folder(1, 1, patches[i], archivist(["ann", "bo"][i])).status()
     }))
 
     expect statuses == [200, 200]
-    expect saved_folders() == [Folder { ..letters(1, 1, "Diary"), restriction: "Closed" }]
+    expect saved_folders() == [Folder { ..open(1, 1, "Diary"), restriction: "Closed" }]
   })
 }
 
 test "a folder can be renumbered or removed, and the others keep their order" {
-  with_folders([letters(1, 1), letters(1, 9), letters(1, 3), letters(1, 4)], () => {
+  with_folders([open(1, 1), open(1, 9), open(1, 3), open(1, 4)], () => {
     expect change_folder(1, 9, `{"number":3}`).text_at("error") == "folder_taken"
     expect change_folder(1, 9, `{"number":2}`).status() == 200
     expect change_folder(1, 9, `{"number":2}`).status() == 404
@@ -464,14 +448,14 @@ test "a folder can be renumbered or removed, and the others keep their order" {
     expect archivist().delete("/staff/aids/reed/boxes/1/folders/3").status() == 204
     expect archivist().delete("/staff/aids/reed/boxes/1/folders/3").status() == 404
     expect shows_in_both("Box 1, folders 1–2; Box 1, folder 4")
-    expect add_folders([letters(1, 3)], Place { box: 1, number: 4 }).status() == 201
-    expect add_folders([letters(1, 5)]).status() == 201
+    expect add_folders([open(1, 3)], Place { box: 1, number: 4 }).status() == 201
+    expect add_folders([open(1, 5)]).status() == 201
     expect shows_in_both("Box 1, folders 1–5")
   })
 }
 
 test "a finding aid can be withdrawn, retitled and published again" {
-  with_folders([letters(1, 1)], () => {
+  with_folders([open(1, 1)], () => {
     expect shows_in_both("Letters")
     expect archivist().patch("/staff/aids/reed", `{"is_published":false}`).status() == 200
     expect archivist().patch("/staff/aids/reed", `{"title":"Reed family"}`).status() == 200
@@ -483,10 +467,10 @@ test "a finding aid can be withdrawn, retitled and published again" {
 }
 
 test "removing a finding aid removes its folders, and no other's" {
-  with_folders([letters(1, 1)], () => {
+  with_folders([open(1, 1)], () => {
     _ = add_aid("reed-2")
     _ = archivist()
-      .post("/staff/aids/reed-2/folders", json.encode(Batch { folders: [letters(1, 1, "Maps")] }))
+      .post("/staff/aids/reed-2/folders", json.encode(Batch { folders: [open(1, 1, "Maps")] }))
     expect shows_in_both("Letters") and not shows_in_both("Maps")
     expect archivist().delete("/staff/aids/reed").status() == 204
     expect anonymous().get("/aids/reed").status() == 404
@@ -552,7 +536,7 @@ test "long lists of finding aids go on to another page" {
   })
 }
 
-fn long_list() -> List<Folder> { List.filled_by(100, i => letters(1, i, "Letters {i}")) }
+fn long_list() -> List<Folder> { List.filled_by(100, i => open(1, i, "Letters {i}")) }
 
 test "a large page or download is compressed for a client that accepts it" {
   with_folders(long_list(), () => {
@@ -582,7 +566,7 @@ test "a reload gets 304 until what's shown changes" {
 }
 
 test "readers who reload during a restriction don't leave an old copy for later ones" {
-  with_folders([letters(1, 1), letters(1, 2, "Diary")], () => {
+  with_folders([open(1, 1), open(1, 2, "Diary")], () => {
     _ = simulate(only: [], () => tasks.map_index(4, i => {
       if i == 0 {
         expect change_folder(1, 2, `{"restriction":"Closed"}`).status() == 200
@@ -598,7 +582,7 @@ test "readers who reload during a restriction don't leave an old copy for later 
 }
 
 test "whatever fails, the public sees a restriction if it was saved" {
-  with_folders([letters(1, 1), letters(1, 2, "Diary")], () => {
+  with_folders([open(1, 1), open(1, 2, "Diary")], () => {
     expect shows_in_both("Diary")
     reply = simulate(() => change_folder(1, 2, `{"restriction":"Closed"}`))
     is_saved = saved_folders()[1].restriction is not none
@@ -611,7 +595,7 @@ test "whatever fails, the public sees a restriction if it was saved" {
 fn render_count() -> Int { Rendered.put.calls.size }
 
 test "however many readers arrive at once after an edit, each form is rendered once" {
-  with_folders([letters(1, 1), letters(1, 2, "Diary")], () => {
+  with_folders([open(1, 1), open(1, 2, "Diary")], () => {
     expect shows_in_both("Diary")
     expect change_folder(1, 2, `{"restriction":"Closed"}`).status() == 200
     before = render_count()
@@ -621,7 +605,7 @@ test "however many readers arrive at once after an edit, each form is rendered o
 }
 
 test "readers who arrive among edits cause at most a render for each, and miss none that's saved" {
-  with_folders([letters(1, 1), letters(1, 2, "Diary"), letters(1, 3, "Wills")], () => {
+  with_folders([open(1, 1), open(1, 2, "Diary"), open(1, 3, "Wills")], () => {
     path = each("/aids/reed", "/aids/reed/containers.csv")
     _ = simulate(only: [], () => tasks.map_index(7, i => {
       if i < 2 {
@@ -638,7 +622,7 @@ test "readers who arrive among edits cause at most a render for each, and miss n
 }
 
 test "work on a draft doesn't cause a published finding aid to be rendered again" {
-  with_folders([letters(1, 1)], () => {
+  with_folders([open(1, 1)], () => {
     expect shows_in_both("Letters") and render_count() == 2
     expect add_aid("hale", is_published: false).status() == 201
     expect shows_in_both("Letters")
@@ -647,7 +631,7 @@ test "work on a draft doesn't cause a published finding aid to be rendered again
 }
 
 test "a page that's rendered while its finding aid is removed doesn't come back with its id" {
-  with_folders([letters(1, 1, "Diary")], () => {
+  with_folders([open(1, 1, "Diary")], () => {
     _ = simulate(only: [], () => tasks.map_index(4, i => {
       if i == 0 {
         expect archivist().delete("/staff/aids/reed").status() == 204
@@ -675,9 +659,9 @@ fn shown_folders() -> List<Folder>? {
 }
 
 test "whatever fails, a removal or a withdrawal is saved whole or not at all" {
-  folders: List<Folder> = [letters(1, 1), letters(1, 2), letters(1, 3)]
+  folders: List<Folder> = [open(1, 1), open(1, 2), open(1, 3)]
   edits: List<(Text, Text, Text, List<Folder>?)> = [
-    ("DELETE", "/staff/aids/reed/boxes/1/folders/2", "", some([letters(1, 1), letters(1, 3)])),
+    ("DELETE", "/staff/aids/reed/boxes/1/folders/2", "", some([open(1, 1), open(1, 3)])),
     ("PATCH", "/staff/aids/reed", `{"is_published":false}`, none),
     ("DELETE", "/staff/aids/reed", "", none),
   ]
@@ -697,13 +681,11 @@ test "whatever fails, a removal or a withdrawal is saved whole or not at all" {
 }
 
 test "batches that go ahead of the same folder at once are all kept, and readers see each whole" {
-  with_folders([letters(1, 1), letters(1, 2)], () => {
-    (maps, wills) = (
-      List.filled_by(3, i => letters(2, i, "Maps")),
-      List.filled_by(3, i => letters(3, i, "Wills")),
-    )
+  with_folders([open(1, 1), open(1, 2)], () => {
+    (maps, wills) =
+      (List.filled_by(3, i => open(2, i, "Maps")), List.filled_by(3, i => open(3, i, "Wills")))
     between: List<List<Folder>> = [[], maps, wills, maps + wills, wills + maps]
-    lists = between.map(added => [letters(1, 1)] + added + [letters(1, 2)])
+    lists = between.map(added => [open(1, 1)] + added + [open(1, 2)])
     _ = simulate(only: [], () => tasks.map_index(3, i => {
       if i == 2 {
         expect lists.has(reading.expanded(reading.rows_of_page(anonymous().get("/aids/reed").body)))
@@ -719,12 +701,12 @@ test "batches that go ahead of the same folder at once are all kept, and readers
 }
 
 test "folders that are added while their finding aid is removed don't come back with its id" {
-  with_folders([letters(1, 1)], () => {
+  with_folders([open(1, 1)], () => {
     statuses = simulate(only: [], () => tasks.map_index(2, i => {
       if i == 0 {
         archivist("bo").delete("/staff/aids/reed").status()
       } else {
-        add_folders([letters(1, 2)]).status()
+        add_folders([open(1, 2)]).status()
       }
     }))
 
@@ -740,7 +722,7 @@ fn sheet_of(id: Str = "reed") -> Text {
 }
 
 test "staff download every folder as a sheet, even from a draft" {
-  with_folders([letters(4, 1), restricted(3, 6), letters(3, 4, "May 1950")], () => {
+  with_folders([open(4, 1), restricted(3, 6), open(3, 4, "May 1950")], () => {
     expect archivist().patch("/staff/aids/reed", `{"is_published":false}`).status() == 200
     file = archivist().get("/staff/aids/reed/folders.csv")
     expect file.header("content-type") == "text/csv; charset=utf-8"
@@ -790,7 +772,7 @@ const first_sheet = """
   """
 
 fn first_list() -> List<Folder> {
-  [letters(3, 8), letters(3, 9), letters(4, 1), Folder { ..restricted(4, 2), dates: "undated" }]
+  [open(3, 8), open(3, 9), open(4, 1), Folder { ..restricted(4, 2), dates: "undated" }]
 }
 
 // Runs `scene` once "reed" has been filled from `first_sheet`, and gives it a new download.
@@ -833,7 +815,7 @@ test "a sheet can't undo a colleague's restriction" {
   with_sheet(sheet => {
     expect change_folder(3, 8, `{"restriction":"Closed"}`, archivist("bo")).status() == 200
     expect outcome(put_sheet(sheet, each("", "?lift=1", "?preview=true"))) == "409 stale_sheet"
-    expect shown_folders() == some([letters(3, 9), letters(4, 1)])
+    expect shown_folders() == some([open(3, 9), open(4, 1)])
   })
 }
 
@@ -888,7 +870,7 @@ test "a restriction is lifted only if the upload says how many it lifts" {
 
 test "a sheet that moves a restricted title to an open row has to be confirmed" {
   medical: Title = "Medical files of J. Doe"
-  with_folders([letters(1, 1), letters(1, 2, "Diary"), restricted(1, 3, medical)], () => {
+  with_folders([open(1, 1), open(1, 2, "Diary"), restricted(1, 3, medical)], () => {
     sent = edited(edited(sheet_of(), medical, "Diary"), "1,2,Diary", "1,2,{medical}")
     expect outcome(put_sheet(sent)) == "409 lifts_restrictions"
     expect shows_in_both("Diary") and not shows_in_both(medical)
@@ -954,7 +936,7 @@ test "an upload needs a finding aid, the type text/csv and options that can be r
 }
 
 test "a mistaken preview is refused, and saves nothing" {
-  folders: List<Folder> = [letters(1, 1), letters(1, 2, "Diary"), restricted(1, 3, "Wills")]
+  folders: List<Folder> = [open(1, 1), open(1, 2, "Diary"), restricted(1, 3, "Wills")]
   with_folders(folders, () => {
     sent = edited(sheet_of(), "1,2,Diary,1901", "")
     for (by, status) in [(archivist(), 400), (anonymous(), 401)] {
@@ -984,7 +966,7 @@ test "text that a spreadsheet would run or change comes back exactly" {
     `Café "Noir"`,
   ]
   dates: List<Dates> = ["1901-02", "March 1950", "'49"]
-  folders = List.filled_by(7, i => Folder { ..letters(1, i, titles[i]), dates: dates[i % 3] })
+  folders = List.filled_by(7, i => open(1, i, titles[i], dates[i % 3]))
   with_folders(folders, () => {
     sheet = sheet_of()
     cells = csv.rows(sheet, ',').flat_map(row => row)
@@ -992,7 +974,7 @@ test "text that a spreadsheet would run or change comes back exactly" {
     expect outcome(put_sheet(sheet)) == "+0 -0 ~0" and saved_folders() == folders
 
     expect outcome(put_sheet(sheet + "2,1,'Tis the season,1901")) == "+1 -0 ~0"
-    expect saved_folders() == folders + [letters(2, 1, "'Tis the season")]
+    expect saved_folders() == folders + [open(2, 1, "'Tis the season")]
   })
 }
 
@@ -1027,14 +1009,13 @@ test "an upload doesn't undo a restriction that's made at the same time" {
 }
 
 test "whatever fails, a sheet is saved whole or not at all, and a retry gets the first reply" {
-  with_folders([letters(1, 1), letters(1, 2)], () => {
+  with_folders([open(1, 1), open(1, 2)], () => {
     ann = archivist().with_header("idempotency-key", "sheet")
     sent = edited(sheet_of(), "1,1,Letters", "2,1,Maps") + "1,1,Wills,1901"
-    whole: List<Folder> = [letters(2, 1, "Maps"), letters(1, 2), letters(1, 1, "Wills")]
+    whole: List<Folder> = [open(2, 1, "Maps"), open(1, 2), open(1, 1, "Wills")]
     reply = simulate(() => put_sheet(sent, by: ann))
     saved = saved_folders()
-    expect saved == whole
-      or (saved == [letters(1, 1), letters(1, 2)] and reply.end is not :status(200))
+    expect saved == whole or (saved == [open(1, 1), open(1, 2)] and reply.end is not :status(200))
     expect outcome(put_sheet(sent, by: ann)) == "+1 -0 ~1"
     expect saved_folders() == whole
   })
@@ -1129,7 +1110,7 @@ test "a bad note is refused, and nothing in its request is saved" {
       expect refusal.status() == 400 and refusal.text_at("field") == "note"
     }
 
-    batch = json.encode(Batch { folders: [letters(5, 1), Folder { ..letters(5, 2), note: torn }] })
+    batch = json.encode(Batch { folders: [open(5, 1), Folder { ..open(5, 2), note: torn }] })
     expect archivist().post("/staff/aids/reed/folders", edited(batch, torn, "")).status() == 400
     expect saved_folders() == before
   })
@@ -1192,9 +1173,9 @@ const cracked: Note = "Cracked, so don't fetch"
 
 fn glass_list() -> List<Folder> {
   [
-    letters(1, 1, "Deeds"),
-    Folder { ..letters(1, 2, "Glass negatives"), note: cracked },
-    letters(1, 3, "Maps"),
+    open(1, 1, "Deeds"),
+    Folder { ..open(1, 2, "Glass negatives"), note: cracked },
+    open(1, 3, "Maps"),
   ]
 }
 
@@ -1330,7 +1311,7 @@ fn call_route(method: Str, pattern: Str, query: Str) -> Reply {
     "PUT /staff/aids/:id/folders.csv" => put_sheet(sheet_of() + "2,1,Maps", query)
     "POST /staff/aids" => archivist().post(path, `{"id":"hale","title":"Hale papers"}`)
     "POST /staff/aids/:id/folders" =>
-      archivist().post(path, json.encode(Batch { folders: [letters(2, 1)] }))
+      archivist().post(path, json.encode(Batch { folders: [open(2, 1)] }))
     else => archivist().call(method, path, if method == "PATCH" { `{"title":"Maps"}` } else { "" })
   }
 }
@@ -1338,7 +1319,7 @@ fn call_route(method: Str, pattern: Str, query: Str) -> Reply {
 test "every write refuses an option that it doesn't take, and every read ignores one" (
   drawn: Text,
 ) {
-  with_folders([letters(1, 1)], () => {
+  with_folders([open(1, 1)], () => {
     aids = archivist().get("/staff/aids").body
     for (method, pattern) in scenarios.served_routes() {
       taken: List<Text> = match "{method} {pattern}" {
@@ -1360,7 +1341,7 @@ test "every write refuses an option that it doesn't take, and every read ignores
       }
     }
 
-    expect archivist().get("/staff/aids").body == aids and saved_folders() == [letters(1, 1)]
+    expect archivist().get("/staff/aids").body == aids and saved_folders() == [open(1, 1)]
   })
 }
 
@@ -1369,7 +1350,7 @@ test "every write refuses an option that it doesn't take, and every read ignores
 test "a researcher can't tell that a restricted folder was added" {
   two_worlds.run(with_server, worlds => {
     _ = add_aid("reed")
-    _ = add_folders([letters(1, 1), letters(1, 2)])
+    _ = add_folders([open(1, 1), open(1, 2)])
     _ = worlds.secretly(owner: archivist(), outsiders: [anonymous()], () => {
       add_folders([restricted(7, 1)], Place { box: 1, number: 2 })
     })
@@ -1381,7 +1362,7 @@ test "a researcher can't tell that a restricted folder was added" {
 test "a researcher who saw a folder can't tell whether it was then restricted or removed" {
   two_worlds.run(with_server, worlds => {
     _ = add_aid("reed")
-    _ = add_folders([letters(1, 1), letters(1, 2, "Diary"), letters(1, 3)])
+    _ = add_folders([open(1, 1), open(1, 2, "Diary"), open(1, 3)])
     expect shows_in_both("Diary")
     _ = worlds.secretly_either(
       owner: archivist(),
@@ -1419,7 +1400,7 @@ test "a researcher can't tell that there's a draft" {
 
 fn set_up_collection(name: Str) -> Customer {
   _ = add_aid(name)
-  folders = json.encode(Batch { folders: [letters(1, 1), restricted(1, 2), letters(1, 3)] })
+  folders = json.encode(Batch { folders: [open(1, 1), restricted(1, 2), open(1, 3)] })
   _ = archivist().post("/staff/aids/{name}/folders", folders)
   _ = archivist().patch("/staff/aids/{name}/boxes/1/folders/3", `{"title":"Maps","note":"Torn"}`)
 
@@ -1682,7 +1663,7 @@ fn Model.act(edit self, id: Str, action: Action, downloads: [Download]) {
     :put_ahead(entries, pick) => @add(id, @new_folders(entries), @place_of(pick))
     :put_ahead_with_repeat(entries, pick, repeated) => {
       Place { box, number } = @place_of(repeated)
-      @add(id, @new_folders(entries) + [letters(box, number, "Wills")], @place_of(pick))
+      @add(id, @new_folders(entries) + [open(box, number, "Wills")], @place_of(pick))
     }
     :change(pick, change) => @change(id, @place_of(pick), change)
     :remove(pick) => @remove(id, @place_of(pick))
@@ -1720,12 +1701,12 @@ fn Model.check(self, id: Str) {
     return
   }
 
-  open = @folders
+  shown = @folders
     .filter(folder => folder.restriction is none)
     .map(folder => Folder { ..folder, note: none })
-  expect reading.expanded(reading.rows_of_page(page.body)) == open
-  expect reading.expanded(reading.rows_of_download(file.body)) == open
-  expect reading.total_of_page(page.body) == open.size.with_noun("folder", "folders")
+  expect reading.expanded(reading.rows_of_page(page.body)) == shown
+  expect reading.expanded(reading.rows_of_download(file.body)) == shown
+  expect reading.total_of_page(page.body) == shown.size.with_noun("folder", "folders")
 }
 
 // Both finding aids begin with four folders, of which one has a note. Both are read after each
@@ -1736,7 +1717,7 @@ fn play(turns: [Turn]) {
     var models = [Model {}, Model {}], downloads = List<Download>()
     for at, id in drawn_ids {
       models[at].act(id, :remove_or_add_aid, [])
-      models[at].add(id, List.filled_by(4, i => letters(1, i + 1)), none)
+      models[at].add(id, List.filled_by(4, i => open(1, i + 1)), none)
       models[at].change(id, Place { box: 1, number: 3 }, :reword_note)
       models[at].check(id)
       downloads.push(models[at].download(id))

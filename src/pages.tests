@@ -1,11 +1,10 @@
 import html
-import ./catalog { Aid, Dates, Folder, Title }
+import ./catalog { Dates, Folder, Title }
 import ./download
-import ./reading { Step }
+import ./helpers/reading
+import ./helpers/samples { Step, open, papers }
 
-const papers = Aid { title: "Papers", description: "Given in 1960.", is_published: true }
-
-fn page_of(folders: [Folder]) -> Text {
+pub fn page_of(folders: [Folder]) -> Text {
   finding_aid("reed", publication.of(papers, folders)).into_text()
 }
 
@@ -18,10 +17,10 @@ test "a page expands to the open folders, and counts them" (
   title: Title,
   dates: Dates,
 ) {
-  folders = reading.drawn_list(steps, title, dates)
-  open = folders.filter(folder => folder.restriction is none)
-  expect read_back(folders) == open
-  expect reading.total_of_page(page_of(folders)) == open.size.with_noun("folder", "folders")
+  folders = samples.drawn_list(steps, title, dates)
+  shown = folders.filter(folder => folder.restriction is none)
+  expect read_back(folders) == shown
+  expect reading.total_of_page(page_of(folders)) == shown.size.with_noun("folder", "folders")
 }
 
 test "a short list has the same rows in both forms" (
@@ -29,27 +28,21 @@ test "a short list has the same rows in both forms" (
   title: Title,
   dates: Dates,
 ) {
-  folders = reading.drawn_list(steps, title, dates)
+  folders = samples.drawn_list(steps, title, dates)
   var sheet = download.container_list(publication.of(papers, folders))
   expect reading.rows_of_page(page_of(folders)) == reading.rows_of_download(sheet.take_text())
 }
 
 test "text that looks like markup is read back exactly" {
   text = each("</td><td>", "<li>a</li>", "&amp;", "<!--", "a \"b\" 'c'", "Box 1, folder 1: 1901")
-  odd = Folder { box: 1, number: 1, title: text, dates: text, restriction: none }
+  odd = open(1, 1, text, text)
   folders = [odd, Folder { ..odd, number: 2, dates: each(text, "1") }]
   expect read_back(folders) == folders
 }
 
 // One run of folders, each from a year of its own.
 fn diaries(count: Size) -> List<Folder> {
-  List.filled_by(count, i => Folder {
-    box: 1,
-    number: i + 1,
-    title: "Diaries",
-    dates: "{1901 + i}",
-    restriction: none,
-  })
+  List.filled_by(count, i => open(1, i + 1, "Diaries", "{1901 + i}"))
 }
 
 test "dates by folder are in the folders' order" {
@@ -74,7 +67,7 @@ test "dates by folder start closed if they have more than 12 lines" {
 
 test "it's the lines of dates that count, however many folders they cover" {
   (boxes, is_open) = each((12, true), (13, false), (70, false))
-  expect starts_open(reading.boxes_by_year(boxes)) == [is_open]
+  expect starts_open(samples.boxes_by_year(boxes)) == [is_open]
 }
 
 test "dates that a whole row shares are never hidden" {

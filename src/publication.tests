@@ -1,20 +1,12 @@
-const papers = Aid { title: "Papers", description: "", is_published: true }
-
-fn open(number: catalog.Number) -> Folder {
-  Folder { box: 1, number, title: "Letters", dates: "1901", restriction: none }
-}
-
-fn closed(number: catalog.Number) -> Folder {
-  Folder { ..open(number), title: "Medical files", restriction: "Closed until 2050" }
-}
+import ./helpers/samples { open, papers, restricted }
 
 test "a restricted folder looks like a missing one" {
-  shown = of(papers, [open(1), closed(2), open(3), open(4)])
+  shown = of(papers, [open(1, 1), restricted(1, 2), open(1, 3), open(1, 4)])
   expect shown.folder_count == 3 and shown.runs.size == 1
   expect shown.runs[0].ranges.map(range => (range.first, range.last)) == [(1, 1), (3, 4)]
 }
 
 test "a list that's all restricted is empty" {
-  shown = of(papers, [closed(1), closed(2)])
+  shown = of(papers, [restricted(1, 1), restricted(1, 2)])
   expect shown.folder_count == 0 and shown.runs.is_empty()
 }

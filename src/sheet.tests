@@ -1,4 +1,4 @@
-const letters = Folder { box: 1, number: 1, title: "Letters", dates: "1901", restriction: none }
+import ./helpers/samples { open }
 
 fn csv_of(folders: [Folder]) -> Text {
   var sheet = write("reed", folders)
@@ -7,31 +7,31 @@ fn csv_of(folders: [Folder]) -> Text {
 
 test "text that a spreadsheet would run or change has a ' in front, in any column" {
   text = each("=1+1", "+a", "-a", "@a", "007", "1e5", "true", "1901-02", "March 1950", "3 May")
-  folder = Folder { ..letters, title: text, dates: text, restriction: text, note: text }
+  folder = Folder { ..open(1, 1, text, text), restriction: text, note: text }
   expect csv.rows(csv_of([folder]), ',')[1]
     == ["1", "1", "'{text}", "'{text}", "'{text}", "'{text}", ""]
 }
 
 test "lists that differ in any way have different versions" {
-  second = Folder { ..letters, number: 2 }
+  (first, second) = (open(1, 1), open(1, 2))
   lists: List<List<Folder>> = [
     [],
-    [letters],
-    [letters, second],
-    [second, letters],
-    [Folder { ..letters, box: 11 }],
-    [Folder { ..letters, number: 11 }],
-    [Folder { ..letters, title: "letters" }],
-    [Folder { ..letters, dates: "901" }],
-    [Folder { ..letters, title: "Letters1", dates: "901" }],
-    [Folder { ..letters, dates: "190", restriction: "1" }],
-    [Folder { ..letters, restriction: "Closed" }],
-    [Folder { ..letters, restriction: "Closed until 2050" }],
-    [Folder { ..letters, note: "Closed" }],
-    [Folder { ..letters, note: "Torn" }],
-    [Folder { ..letters, restriction: "Closed", note: "until 2050" }],
-    [Folder { ..letters, note: "Torn" }, second],
-    [letters, Folder { ..second, note: "Torn" }],
+    [first],
+    [first, second],
+    [second, first],
+    [Folder { ..first, box: 11 }],
+    [Folder { ..first, number: 11 }],
+    [Folder { ..first, title: "letters" }],
+    [Folder { ..first, dates: "901" }],
+    [Folder { ..first, title: "Letters1", dates: "901" }],
+    [Folder { ..first, dates: "190", restriction: "1" }],
+    [Folder { ..first, restriction: "Closed" }],
+    [Folder { ..first, restriction: "Closed until 2050" }],
+    [Folder { ..first, note: "Closed" }],
+    [Folder { ..first, note: "Torn" }],
+    [Folder { ..first, restriction: "Closed", note: "until 2050" }],
+    [Folder { ..first, note: "Torn" }, second],
+    [first, Folder { ..second, note: "Torn" }],
   ]
 
   versions = lists.flat_map(list => [version_of("reed", list), version_of("reed1", list)])

@@ -1,5 +1,6 @@
+import ./helpers/samples { open }
+
 const headings = "Box,Folder,Title,Dates,Restriction\n"
-const letters = Folder { box: 1, number: 1, title: "Letters", dates: "1901", restriction: none }
 
 fn folders_in(text: Str) -> List<Folder> {
   :good(found) = read(text) else panic("the sheet was refused")
@@ -23,11 +24,11 @@ test "a sheet may have a byte-order mark, either line ending, spaces, and empty 
 
   text = each("", "\u{feff}") + each("", ",,\n") + lines.join(each("\n", "\r\n")) + each("", "\n")
   expect folders_in(text) == [
-    Folder { box: 3, number: 7, title: "Letters, maps", dates: "1901", restriction: none },
+    open(3, 7, "Letters, maps"),
     Folder { box: 999_999, number: 0, title: "Wills", dates: "undated", restriction: "Closed" },
   ]
 
-  expect folders_in(headings + "1,1,Letters") == [Folder { ..letters, dates: "undated" }]
+  expect folders_in(headings + "1,1,Letters") == [open(1, 1, dates: "undated")]
 }
 
 test "the version may be in any column and case, or left out" {
@@ -64,7 +65,7 @@ test "text under the version or under no heading is a problem" {
 test "each cell has a folder's limits" {
   (line, dates) = ("é".repeat(250), "é".repeat(50))
   expect folders_in(headings + "1,1,{line},{dates},{line}")
-    == [Folder { ..letters, title: line, dates, restriction: line }]
+    == [Folder { ..open(1, 1, line, dates), restriction: line }]
   expect problems_in(headings + "1,1,{line}x,{dates}x,{line}x")
     == ["2 Title", "2 Dates", "2 Restriction"]
   expect problems_in(headings + "1,1,\"a\nb\",a\tb,\"a\nb\"\n1,2")
@@ -132,7 +133,7 @@ fn awkward_lines() -> List<Title> {
 }
 
 fn titled(titles: [Title]) -> List<Folder> {
-  List.filled_by(titles.size, number => Folder { ..letters, number, title: titles[number] })
+  List.filled_by(titles.size, number => open(1, number, titles[number]))
 }
 
 test "every awkward line is read back exactly, in any column" {

@@ -1,14 +1,12 @@
 // These tests break each rule in `State.rules` on purpose. The routes never do, so nothing else
 // would notice if a rule were weakened or removed.
-
-const papers = Aid { title: "Papers", description: "", is_published: true }
-const letters = Folder { box: 1, number: 1, title: "Letters", dates: "1901", restriction: none }
+import ./helpers/samples { open, papers }
 
 // Returns whether the rules let `user_id` make this edit, starting with one finding aid and folder.
 fn is_allowed(user_id: Str, make_edit: fn(edit State)) -> Bool {
   var before = State {}
   before.add_aid("reed", papers)
-  before.add_folders("reed", [Folder { ..letters, box: 9 }], none)
+  before.add_folders("reed", [open(9, 1)], none)
   var after = copy before, tx = saved_state.fake_tx(user_id, Moment.epoch())
   make_edit(edit after)
   saved_state.run_rules(before, after, edit tx)
@@ -18,17 +16,17 @@ fn is_allowed(user_id: Str, make_edit: fn(edit State)) -> Bool {
 test "only staff change a finding aid" {
   expect is_allowed("ann", state => state.add_aid("hale", papers))
   expect not is_allowed("", state => state.add_aid("hale", papers))
-  expect not is_allowed("", state => state.add_folders("reed", [letters], none))
+  expect not is_allowed("", state => state.add_folders("reed", [open(1, 1)], none))
 
   place = Place { box: 9, number: 1 }
-  expect not is_allowed("", state => state.replace_folder("reed", place, letters))
+  expect not is_allowed("", state => state.replace_folder("reed", place, open(1, 1)))
   expect not is_allowed("", state => state.remove_folder("reed", place))
   expect not is_allowed("", state => state.replace_aid("reed", Aid { ..papers, title: "Maps" }))
   expect not is_allowed("", state => state.remove_aid("reed"))
 }
 
 test "every folder belongs to a finding aid" {
-  expect not is_allowed("ann", state => state.folders.insert(("hale", 0), letters))
+  expect not is_allowed("ann", state => state.folders.insert(("hale", 0), open(1, 1)))
   expect not is_allowed("ann", state => state.aids.remove("reed"))
   expect is_allowed("ann", state => state.remove_aid("reed"))
 }

@@ -1,9 +1,8 @@
-// Helpers that read a page or a download as a researcher would. They share no code with the folding
-// or the wording.
+// Reads a page or a download as a researcher would. This shares no code with the folding or the
+// wording, so that it can check them.
 import csv
 import html
-import time
-import ./catalog { Dates, Folder, Number, Title }
+import ../catalog { Folder, Number }
 
 // A row of a container list, with each line of its dates.
 pub data Row { title: Text, location: Text, dates: List<Text>, count: Text }
@@ -114,56 +113,6 @@ fn places_in(location: Str) -> List<(Number, Number)> {
 
 fn number_in(text: Str) -> Number {
   Number.of(text.to_int() else panic("not a number")) else panic("out of range")
-}
-
-// How a folder differs from the one before. There are few titles and dates, so that runs are
-// common.
-pub data Step { move: Move, has_other_title: Bool, has_other_dates: Bool, is_restricted: Bool }
-pub type Move = next | skip | back | next_box | next_box_numbered_on
-
-pub fn drawn_list(steps: [Step], title: Title, dates: Dates) -> List<Folder> {
-  var folders = List<Folder>(), box = 1, number = 1
-  for step in steps {
-    (box, number) = match step.move {
-      :next => (box, number + 1)
-      :skip => (box, number + 2)
-      :back => (box, number / 2)
-      :next_box => (box + 1, 1)
-      :next_box_numbered_on => (box + 1, number + 1)
-    }
-
-    folders.push(Folder {
-      box,
-      number,
-      title: if step.has_other_title { title } else { "Letters" },
-      dates: if step.has_other_dates { dates } else { "1901" },
-      restriction: if step.is_restricted { "Closed" } else { none },
-    })
-  }
-
-  folders
-}
-
-pub fn correspondence(box: Number, number: Number, dates: Dates) -> Folder {
-  Folder { box, number, title: "Correspondence", dates, restriction: none }
-}
-
-// Boxes of 20 folders, which are dated 1901 in box 1, 1902 in box 2, and so on.
-pub fn boxes_by_year(count: Size) -> List<Folder> {
-  List.filled_by(count * 20, i => correspondence(1 + i / 20, 1 + i % 20, "{1901 + i / 20}"))
-}
-
-// The same 70 boxes, with each folder dated a day after the last, from 1901-01-01.
-pub fn boxes_by_day() -> List<Folder> {
-  start = time.parse("1901-01-01T00:00:00Z") else panic("bad time")
-  List.filled_by(1_400, i => {
-    correspondence(1 + i / 20, 1 + i % 20, time.format(start + 24h * i).first_bytes(10))
-  })
-}
-
-// Folders 1, 3, 5 and so on to 3999, so that each is a segment of its own.
-pub fn odd_numbered() -> List<Folder> {
-  List.filled_by(2_000, i => correspondence(1, 1 + 2 * i, "1901"))
 }
 
 // The length of a download's longest cell, as Excel counts it: in UTF-16, and with any ' marks.
