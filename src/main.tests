@@ -8,28 +8,23 @@ import server/request_search
 import server/scenarios { Reply, TestClient, anonymous, as_user, kill, power_loss, start }
 import server/two_worlds
 import ./catalog { Dates, Folder, Note, Number, Place, Title }
+import ./helpers/archivists {
+  Batch, add_aid, add_folders, archivist, change_aid, change_folder, list_folders, post_folders,
+  remove_aid, remove_folder, saved_folders, saved_notes, set_note,
+}
 import ./helpers/reading { Row }
 import ./helpers/samples { open, restricted }
 import ./render_cache { Rendered }
 
 with scenarios
 
-fn token_of(name: Str) -> Text { "{name}-0123456789abcdef" }
+pub fn token_of(name: Str) -> Text { "{name}-0123456789abcdef" }
 
 fn with_server(scene: fn()) { with_files([], scene) }
 
 fn with_files(files: [(Str, [u8])], scene: fn()) {
   tokens = "STAFF_TOKENS=ann:{token_of("ann")},bo:{token_of("bo")}"
   scenarios.run(main, settings: [tokens], files: files, scene)
-}
-
-fn archivist(name: Str = "ann") -> TestClient {
-  as_user(name).with_header("authorization", "Bearer {token_of(name)}")
-}
-
-fn add_aid(id: Str, title: Str = "Reed papers", is_published: Bool = true) -> Reply {
-  body = json.object().put("id", id).put("title", title).put("is_published", is_published)
-  archivist().post("/staff/aids", body.finish())
 }
 
 test "a finding aid survives a crash, and its id can't be used again" {
@@ -67,35 +62,20 @@ test "staff read back a finding aid as they entered and changed it, up to its li
     entered = json.object().put("id", id).put("title", title).put("description", description)
     expect archivist().post("/staff/aids", entered.finish()).status() == 201
 
-    path = "/staff/aids/{id}"
     for field, longest in Map.of_pairs([("title", title), ("description", description)]) {
       too_long = json.object().put(field, longest + "x").finish()
-      expect archivist().patch(path, too_long).text_at("field") == field
+      expect change_aid(too_long, id: id).text_at("field") == field
     }
 
-    expect archivist().patch(path, `{"id":"reed"}`).status() == 400
+    expect change_aid(`{"id":"reed"}`, id: id).status() == 400
     for is_published in ["false", "true"] {
-      shown = archivist().get(path)
+      shown = archivist().get("/staff/aids/{id}")
       expect shown.text_at("id") == id and shown.text_at("title") == title
       expect shown.text_at("description") == description
       expect shown.json_at("is_published") == is_published
-      expect archivist().patch(path, `{"is_published":true}`).status() == 200
+      expect change_aid(`{"is_published":true}`, id: id).status() == 200
     }
   })
-}
-
-data Batch is json.Json { folders: List<Folder>, before: Place? = none }
-
-fn add_folders(
-  take folders: List<Folder>,
-  before: Place? = none,
-  by: TestClient = archivist(),
-) -> Reply {
-  by.post("/staff/aids/reed/folders", json.encode(Batch { folders, before }))
-}
-
-fn saved_folders() -> List<Folder> {
-  json.decode<Batch>(archivist().get("/staff/aids/reed/folders").body).folders
 }
 
 // Runs `scene` on a server that has one published finding aid, whose id is "reed".
@@ -122,7 +102,7 @@ test "a refused batch saves none of its folders" {
       == "box 1, folder 1 would be listed twice"
     expect add_folders([open(1, 2), open(1, 2)]).text_at("error") == "folder_taken"
     expect add_folders([open(1, 2)], Place { box: 7, number: 7 }).text_at("field") == "before"
-    expect archivist().post("/staff/aids/hale/folders", `{"folders":[]}`).status() == 404
+    expect add_folders([], id: "hale").status() == 404
     expect saved_folders() == [open(1, 1)]
   })
 }
@@ -131,7 +111,7 @@ test "a request may have up to 2 MB" {
   with_folders([], () => {
     for (padding, status) in [(2_100_000, 413), (1_990_000, 201)] {
       body = json.encode(Batch { folders: [open(1, 1)] }) + " ".repeat(padding)
-      expect archivist().post("/staff/aids/reed/folders", body).status() == status
+      expect post_folders(body).status() == status
     }
   })
 }
@@ -140,11 +120,11 @@ test "a folder has to say whether it's restricted" {
   with_folders([], () => {
     for rest in ["", `,"restriction":""`, `,"restriction":null,"restricted":true`] {
       body = `{"folders":[{"box":1,"number":1,"title":"Letters"` + rest + "}]}"
-      expect archivist().post("/staff/aids/reed/folders", body).status() == 400
+      expect post_folders(body).status() == 400
     }
 
     body = `{"folders":[{"box":1,"number":1,"title":"Letters","restriction":null}]}`
-    expect archivist().post("/staff/aids/reed/folders", body).status() == 201
+    expect post_folders(body).status() == 201
     expect saved_folders() == [open(1, 1, dates: "undated")]
   })
 }
@@ -318,10 +298,6 @@ test "70 boxes that are dated a year to a box have 70 lines" {
   })
 }
 
-fn change_folder(box: Int, number: Int, patch: Str, by: TestClient = archivist()) -> Reply {
-  by.patch("/staff/aids/reed/boxes/{box}/folders/{number}", patch)
-}
-
 fn shows_in_both(text: Str) -> Bool {
   on_page = anonymous().get("/aids/reed").body.contains(text)
   expect anonymous().get("/aids/reed/containers.csv").body.contains(text) == on_page
@@ -406,7 +382,7 @@ test "a folder has the same limits whether it's added or changed" {
     for value in allowed + refused {
       old_member = "\"{field}\":{json.parse(usual).at(field).json()}"
       folder = usual.replace(old_member, "\"{field}\":{value}")
-      added = archivist().post("/staff/aids/reed/folders", "\{\"folders\":[{folder}]}")
+      added = post_folders("\{\"folders\":[{folder}]}")
       expect added.status() == if allowed.has(value) { 201 } else { 400 }
       expect_only_then_remove(if allowed.has(value) { folder } else { none })
 
@@ -422,9 +398,7 @@ test "a folder has the same limits whether it's added or changed" {
 fn expect_only_then_remove(wanted: Str?) {
   saved = saved_folders()
   expect saved.size <= 1 and saved.first().map(folder => json.encode(folder)) == wanted
-  for Folder { box, number, .. } in saved {
-    expect archivist().delete("/staff/aids/reed/boxes/{box}/folders/{number}").status() == 204
-  }
+  for Folder { box, number, .. } in saved { expect remove_folder(box, number).status() == 204 }
 }
 
 test "an edit doesn't undo a restriction that's made at the same time" {
@@ -445,8 +419,8 @@ test "a folder can be renumbered or removed, and the others keep their order" {
     expect change_folder(1, 9, `{"number":2}`).status() == 200
     expect change_folder(1, 9, `{"number":2}`).status() == 404
     expect shows_in_both("Box 1, folders 1–4")
-    expect archivist().delete("/staff/aids/reed/boxes/1/folders/3").status() == 204
-    expect archivist().delete("/staff/aids/reed/boxes/1/folders/3").status() == 404
+    expect remove_folder(1, 3).status() == 204
+    expect remove_folder(1, 3).status() == 404
     expect shows_in_both("Box 1, folders 1–2; Box 1, folder 4")
     expect add_folders([open(1, 3)], Place { box: 1, number: 4 }).status() == 201
     expect add_folders([open(1, 5)]).status() == 201
@@ -457,11 +431,11 @@ test "a folder can be renumbered or removed, and the others keep their order" {
 test "a finding aid can be withdrawn, retitled and published again" {
   with_folders([open(1, 1)], () => {
     expect shows_in_both("Letters")
-    expect archivist().patch("/staff/aids/reed", `{"is_published":false}`).status() == 200
-    expect archivist().patch("/staff/aids/reed", `{"title":"Reed family"}`).status() == 200
+    expect change_aid(`{"is_published":false}`).status() == 200
+    expect change_aid(`{"title":"Reed family"}`).status() == 200
     expect archivist().get("/staff/aids/reed").text_at("title") == "Reed family"
     expect not shows_in_both("Letters")
-    expect archivist().patch("/staff/aids/reed", `{"is_published":true}`).status() == 200
+    expect change_aid(`{"is_published":true}`).status() == 200
     expect shows_in_both("Letters") and anonymous().get("/aids/reed").contains("Reed family")
   })
 }
@@ -469,10 +443,9 @@ test "a finding aid can be withdrawn, retitled and published again" {
 test "removing a finding aid removes its folders, and no other's" {
   with_folders([open(1, 1)], () => {
     _ = add_aid("reed-2")
-    _ = archivist()
-      .post("/staff/aids/reed-2/folders", json.encode(Batch { folders: [open(1, 1, "Maps")] }))
+    _ = add_folders([open(1, 1, "Maps")], id: "reed-2")
     expect shows_in_both("Letters") and not shows_in_both("Maps")
-    expect archivist().delete("/staff/aids/reed").status() == 204
+    expect remove_aid().status() == 204
     expect anonymous().get("/aids/reed").status() == 404
     expect add_aid("reed").status() == 201
     expect not shows_in_both("Letters") and anonymous().get("/aids/reed-2").contains("Maps")
@@ -634,7 +607,7 @@ test "a page that's rendered while its finding aid is removed doesn't come back 
   with_folders([open(1, 1, "Diary")], () => {
     _ = simulate(only: [], () => tasks.map_index(4, i => {
       if i == 0 {
-        expect archivist().delete("/staff/aids/reed").status() == 204
+        expect remove_aid().status() == 204
         expect anonymous().get("/aids/reed").status() == 404
         expect add_aid("reed").status() == 201
         expect not shows_in_both("Diary")
@@ -703,11 +676,7 @@ test "batches that go ahead of the same folder at once are all kept, and readers
 test "folders that are added while their finding aid is removed don't come back with its id" {
   with_folders([open(1, 1)], () => {
     statuses = simulate(only: [], () => tasks.map_index(2, i => {
-      if i == 0 {
-        archivist("bo").delete("/staff/aids/reed").status()
-      } else {
-        add_folders([open(1, 2)]).status()
-      }
+      if i == 0 { remove_aid(archivist("bo")).status() } else { add_folders([open(1, 2)]).status() }
     }))
 
     expect statuses == [204, 201] or statuses == [204, 404]
@@ -723,7 +692,7 @@ fn sheet_of(id: Str = "reed") -> Text {
 
 test "staff download every folder as a sheet, even from a draft" {
   with_folders([open(4, 1), restricted(3, 6), open(3, 4, "May 1950")], () => {
-    expect archivist().patch("/staff/aids/reed", `{"is_published":false}`).status() == 200
+    expect change_aid(`{"is_published":false}`).status() == 200
     file = archivist().get("/staff/aids/reed/folders.csv")
     expect file.header("content-type") == "text/csv; charset=utf-8"
     expect file.header("content-disposition").contains("reed-folders.csv")
@@ -821,7 +790,7 @@ test "a sheet can't undo a colleague's restriction" {
 
 test "a sheet outlasts a new description and a restart" {
   with_sheet(sheet => {
-    expect archivist("bo").patch("/staff/aids/reed", `{"description":"New"}`).status() == 200
+    expect change_aid(`{"description":"New"}`, archivist("bo")).status() == 200
     kill()
     start([])
     expect outcome(put_sheet(sheet)) == "+0 -0 ~0"
@@ -1037,22 +1006,9 @@ fn with_notes(scene: fn()) {
           "note": "Ask the donor"}]}
       """
 
-    expect archivist().post("/staff/aids/reed/folders", body).status() == 201
+    expect post_folders(body).status() == 201
     scene()
   })
-}
-
-// Each folder's place and note, as in "3/8 Torn" or "3/9 null". It fails if `note` is left out.
-fn saved_notes() -> List<Text> {
-  list = archivist().get("/staff/aids/reed/folders")
-  List.filled_by(Size(list.int_at("folders.size")), i => {
-    note = json.decode<Text?>(list.json_at("folders.{i}.note"))
-    "{list.int_at("folders.{i}.box")}/{list.int_at("folders.{i}.number")} {note else "null"}"
-  })
-}
-
-fn set_note(box: Int, number: Int, note: Str, by: TestClient = archivist()) -> Reply {
-  change_folder(box, number, json.object().put("note", note).finish(), by)
 }
 
 test "staff see the notes of open and restricted folders, and researchers don't" {
@@ -1111,7 +1067,7 @@ test "a bad note is refused, and nothing in its request is saved" {
     }
 
     batch = json.encode(Batch { folders: [open(5, 1), Folder { ..open(5, 2), note: torn }] })
-    expect archivist().post("/staff/aids/reed/folders", edited(batch, torn, "")).status() == 400
+    expect post_folders(edited(batch, torn, "")).status() == 400
     expect saved_folders() == before
   })
 }
@@ -1123,9 +1079,9 @@ test "a note goes with its folder, and the others outlast a restart" {
     expect change_folder(4, 2, `{"note":null}`).status() == 200
     expect set_note(4, 1, "é".repeat(100)).status() == 200
 
-    expect archivist().delete("/staff/aids/reed/boxes/3/folders/8").status() == 204
+    expect remove_folder(3, 8).status() == 204
     again = `{"folders":[{"box":3,"number":8,"title":"Letters","restriction":null}]}`
-    expect archivist().post("/staff/aids/reed/folders", again).status() == 201
+    expect post_folders(again).status() == 201
     kill()
     start([])
     expect saved_notes()
@@ -1368,7 +1324,7 @@ test "a researcher who saw a folder can't tell whether it was then restricted or
       owner: archivist(),
       outsiders: [anonymous()],
       () => change_folder(1, 2, `{"restriction":"Closed"}`),
-      () => archivist().delete("/staff/aids/reed/boxes/1/folders/2"),
+      () => remove_folder(1, 2),
     )
 
     worlds.also_get(["/aids/reed", "/aids/reed/containers.csv"])
@@ -1400,14 +1356,13 @@ test "a researcher can't tell that there's a draft" {
 
 fn set_up_collection(name: Str) -> Customer {
   _ = add_aid(name)
-  folders = json.encode(Batch { folders: [open(1, 1), restricted(1, 2), open(1, 3)] })
-  _ = archivist().post("/staff/aids/{name}/folders", folders)
-  _ = archivist().patch("/staff/aids/{name}/boxes/1/folders/3", `{"title":"Maps","note":"Torn"}`)
+  _ = add_folders([open(1, 1), restricted(1, 2), open(1, 3)], id: name)
+  _ = change_folder(1, 3, `{"title":"Maps","note":"Torn"}`, id: name)
 
   // This list is left empty, so that the search can send its sheet again.
   _ = add_aid("{name}-2")
   _ = put_sheet("Box,Folder,Title,Dates,Restriction\n1,1,Wills", id: "{name}-2")
-  _ = archivist().delete("/staff/aids/{name}-2/boxes/1/folders/1")
+  _ = remove_folder(1, 1, "{name}-2")
   Customer { people: [archivist("ann"), archivist("bo")] }
 }
 
@@ -1505,8 +1460,7 @@ fn Model.accept(edit self, take folders: List<Folder>) -> Bool {
 
 // Each of these makes an edit on both the server and the model, and checks the server's status.
 fn Model.add(edit self, id: Str, new: [Folder], before: Place?) {
-  batch = json.encode(Batch { folders: copy new, before })
-  status = archivist().post("/staff/aids/{id}/folders", batch).status()
+  status = add_folders(copy new, before, id: id).status()
   found = if before is some(place) { @find(place) } else { @folders.size }
   expect status == match found {
     _ if not @exists => 404
@@ -1516,15 +1470,15 @@ fn Model.add(edit self, id: Str, new: [Folder], before: Place?) {
 }
 
 fn Model.change(edit self, id: Str, place: Place, change: Change) {
-  path = "/staff/aids/{id}/boxes/{place.box}/folders/{place.number}"
   at = @find(place) else {
-    expect archivist().patch(path, `{"title":"Maps"}`).status() == 404
+    expect change_folder(place.box, place.number, `{"title":"Maps"}`, id: id).status() == 404
     return
   }
 
   var folders = copy @folders
   patch = apply(change, edit folders[at])
-  expect archivist().patch(path, patch).status() == if @accept(folders) { 200 } else { 409 }
+  expect change_folder(place.box, place.number, patch, id: id).status()
+    == if @accept(folders) { 200 } else { 409 }
 }
 
 // Changes the folder, and returns a patch that would do the same.
@@ -1563,8 +1517,8 @@ fn apply(change: Change, edit folder: Folder) -> Text {
 }
 
 fn Model.remove(edit self, id: Str, place: Place) {
-  path = "/staff/aids/{id}/boxes/{place.box}/folders/{place.number}"
-  expect archivist().delete(path).status() == if @find(place) is none { 404 } else { 204 }
+  expect remove_folder(place.box, place.number, id).status()
+    == if @find(place) is none { 404 } else { 204 }
   if @find(place) is some(at) { _ = @folders.remove(at) }
 }
 
@@ -1670,12 +1624,11 @@ fn Model.act(edit self, id: Str, action: Action, downloads: [Download]) {
     :upload(upload) => @upload(id, upload, downloads)
     :publish_or_withdraw => {
       patch = json.object().put("is_published", not @is_published).finish()
-      expect archivist().patch("/staff/aids/{id}", patch).status()
-        == if @exists { 200 } else { 404 }
+      expect change_aid(patch, id: id).status() == if @exists { 200 } else { 404 }
       @is_published = @exists and not @is_published
     }
     :remove_or_add_aid => if @exists {
-      expect archivist().delete("/staff/aids/{id}").status() == 204
+      expect remove_aid(id: id).status() == 204
       self = Model {}
     } else {
       expect add_aid(id, id).status() == 201
@@ -1690,9 +1643,11 @@ fn Model.act(edit self, id: Str, action: Action, downloads: [Download]) {
 
 // Compares all that staff and the public are shown of one finding aid with the model.
 fn Model.check(self, id: Str) {
-  listed = archivist().get("/staff/aids/{id}/folders")
-  expect listed.status() == if @exists { 200 } else { 404 }
-  if @exists { expect json.decode<Batch>(listed.body).folders == @folders }
+  if @exists {
+    expect saved_folders(id) == @folders
+  } else {
+    expect list_folders(id).status() == 404
+  }
 
   expect reading.texts_of(anonymous().get("/").body, "li").has(id) == @is_published
   (page, file) = (anonymous().get("/aids/{id}"), anonymous().get("/aids/{id}/containers.csv"))
