@@ -13,8 +13,10 @@ import ./helpers/archivists {
   remove_aid, remove_folder, saved_folders, saved_notes, set_note,
 }
 import ./helpers/reading { Row }
+import ./helpers/researchers {
+  download_rows, listed_titles, page_rows, page_total, public_paths, render_count, shown,
+}
 import ./helpers/samples { open, restricted }
-import ./render_cache { Rendered }
 
 with scenarios
 
@@ -69,10 +71,10 @@ test "staff read back a finding aid as they entered and changed it, up to its li
 
     expect change_aid(`{"id":"reed"}`, id: id).status() == 400
     for is_published in ["false", "true"] {
-      shown = archivist().get("/staff/aids/{id}")
-      expect shown.text_at("id") == id and shown.text_at("title") == title
-      expect shown.text_at("description") == description
-      expect shown.json_at("is_published") == is_published
+      aid = archivist().get("/staff/aids/{id}")
+      expect aid.text_at("id") == id and aid.text_at("title") == title
+      expect aid.text_at("description") == description
+      expect aid.json_at("is_published") == is_published
       expect change_aid(`{"is_published":true}`, id: id).status() == 200
     }
   })
@@ -159,23 +161,23 @@ test "whatever fails, a batch is saved whole or not at all, and a retry saves it
 test "a page has the open folders, folded and counted" {
   folders = [open(3, 4), open(3, 5), restricted(3, 6), open(4, 1), open(4, 2, "Maps")]
   with_folders(folders, () => {
-    shown = anonymous().get("/aids/reed")
-    expect shown.status() == 200 and shown.header("content-type").starts_with("text/html")
-    expect shown.body.contains("<h1>Reed papers</h1>") and shown.body.contains("<p>4 folders.")
-    expect shown.body.contains("""
+    page = anonymous().get("/aids/reed")
+    expect page.status() == 200 and page.header("content-type").starts_with("text/html")
+    expect page.body.contains("<h1>Reed papers</h1>") and page.body.contains("<p>4 folders.")
+    expect page.body.contains("""
       <tbody>
       <tr><td>Letters</td><td>Box 3, folders 4–5; Box 4, folder 1</td><td>1901</td><td>3</td></tr>
       <tr><td>Maps</td><td>Box 4, folder 2</td><td>1901</td><td>1</td></tr>
       </tbody>
       """)
 
-    expect not ["Medical", "1950", "Closed"].any(secret => shown.body.contains(secret))
+    expect not ["Medical", "1950", "Closed"].any(secret => page.body.contains(secret))
   })
 }
 
 test "a draft looks like a finding aid that doesn't exist" {
   with_server(() => {
-    path = each("/aids/reed", "/aids/reed/containers.csv")
+    path = each(public_paths)
     missing = anonymous().get(path)
     expect archivist().post("/staff/aids", `{"id":"reed","title":"Reed papers"}`).status() == 201
     draft = anonymous().get(path)
@@ -253,22 +255,9 @@ test "the page links to a download that has the same rows" {
   })
 }
 
-fn page_rows() -> List<Row> { reading.rows_of_page(anonymous().get("/aids/reed").body) }
-
-fn download_rows() -> List<Row> {
-  reading.rows_of_download(anonymous().get("/aids/reed/containers.csv").body)
-}
-
-// Expects the page and the download to have the same single row, and returns it.
-fn only_row() -> Row {
-  rows = page_rows()
-  expect rows.size == 1 and download_rows() == rows
-  rows[0]
-}
-
 test "neighbors with the same dates share a line, and dates that come back get a new one" {
   with_folders([open(3, 8), open(3, 9), open(4, 1), open(4, 2, dates: "1902"), open(4, 3)], () => {
-    expect only_row() == Row {
+    expect shown().only_row() == Row {
       title: "Letters",
       location: "Box 3, folders 8–9; Box 4, folders 1–3",
       dates: [
@@ -284,7 +273,7 @@ test "neighbors with the same dates share a line, and dates that come back get a
 test "a restricted folder's dates don't end a line" {
   folders = [open(1, 1), restricted(1, 2, "Letters"), open(1, 3), open(1, 4, dates: "1902")]
   with_folders(folders, () => {
-    row = only_row()
+    row = shown().only_row()
     expect row.count == "3"
     expect row.dates == ["Box 1, folder 1; Box 1, folder 3: 1901", "Box 1, folder 4: 1902"]
   })
@@ -292,16 +281,10 @@ test "a restricted folder's dates don't end a line" {
 
 test "70 boxes that are dated a year to a box have 70 lines" {
   with_folders(samples.boxes_by_year(70), () => {
-    row = only_row()
+    row = shown().only_row()
     expect row.count == "1400"
     expect row.dates == List.filled_by(70, i => "Box {1 + i}, folders 1–20: {1901 + i}")
   })
-}
-
-fn shows_in_both(text: Str) -> Bool {
-  on_page = anonymous().get("/aids/reed").body.contains(text)
-  expect anonymous().get("/aids/reed/containers.csv").body.contains(text) == on_page
-  on_page
 }
 
 test "a long run is one row on the page, and rows of 250 open folders in the download" {
@@ -321,7 +304,7 @@ test "a long run is one row on the page, and rows of 250 open folders in the dow
     expect later.map(row => row.count) == ["250", "250", "250", "250", "250", "149"]
     expect later[0].location.starts_with("Box 1, folders 2–20")
     expect later[0].location.ends_with("Box 13, folders 1–11")
-    expect reading.total_of_page(anonymous().get("/aids/reed").body) == "1,399 folders"
+    expect page_total() == "1,399 folders"
   })
 }
 
@@ -338,7 +321,7 @@ test "a run is split for its Location too, and each row shows shared dates once"
 test "a run whose Dates have 32,000 bytes is one row, and with a byte more it's two" {
   folders = List.filled_by(266, i => open(1, 100 + i, dates: ["a", "b"][i % 2].repeat(100)))
   with_folders(folders + [open(1, 366, dates: "a".repeat(61))], () => {
-    row = only_row()
+    row = shown().only_row()
     expect row.count == "267" and row.dates.join("\n").size == 32_000
 
     expect change_folder(1, 366, json.object().put("dates", "a".repeat(62)).finish()).status()
@@ -350,13 +333,13 @@ test "a run whose Dates have 32,000 bytes is one row, and with a byte more it's 
 
 test "a restriction shows at once, and lasts until it's lifted" {
   with_folders([open(1, 1), open(1, 2), open(1, 3)], () => {
-    expect shows_in_both("Box 1, folders 1–3")
+    expect shown().has("Box 1, folders 1–3")
     expect change_folder(1, 2, `{"restriction":"Closed"}`).status() == 200
-    expect shows_in_both("Box 1, folder 1; Box 1, folder 3")
+    expect shown().has("Box 1, folder 1; Box 1, folder 3")
     expect change_folder(1, 2, `{"title":"Diary"}`).text_at("restriction") == "Closed"
-    expect not shows_in_both("Diary")
+    expect not shown().has("Diary")
     expect change_folder(1, 2, `{"restriction":null}`).status() == 200
-    expect shows_in_both("Diary")
+    expect shown().has("Diary")
   })
 }
 
@@ -418,25 +401,25 @@ test "a folder can be renumbered or removed, and the others keep their order" {
     expect change_folder(1, 9, `{"number":3}`).text_at("error") == "folder_taken"
     expect change_folder(1, 9, `{"number":2}`).status() == 200
     expect change_folder(1, 9, `{"number":2}`).status() == 404
-    expect shows_in_both("Box 1, folders 1–4")
+    expect shown().has("Box 1, folders 1–4")
     expect remove_folder(1, 3).status() == 204
     expect remove_folder(1, 3).status() == 404
-    expect shows_in_both("Box 1, folders 1–2; Box 1, folder 4")
+    expect shown().has("Box 1, folders 1–2; Box 1, folder 4")
     expect add_folders([open(1, 3)], Place { box: 1, number: 4 }).status() == 201
     expect add_folders([open(1, 5)]).status() == 201
-    expect shows_in_both("Box 1, folders 1–5")
+    expect shown().has("Box 1, folders 1–5")
   })
 }
 
 test "a finding aid can be withdrawn, retitled and published again" {
   with_folders([open(1, 1)], () => {
-    expect shows_in_both("Letters")
+    expect shown().has("Letters")
     expect change_aid(`{"is_published":false}`).status() == 200
     expect change_aid(`{"title":"Reed family"}`).status() == 200
     expect archivist().get("/staff/aids/reed").text_at("title") == "Reed family"
-    expect not shows_in_both("Letters")
+    expect not shown().has("Letters")
     expect change_aid(`{"is_published":true}`).status() == 200
-    expect shows_in_both("Letters") and anonymous().get("/aids/reed").contains("Reed family")
+    expect shown().has("Letters") and anonymous().get("/aids/reed").contains("Reed family")
   })
 }
 
@@ -444,11 +427,11 @@ test "removing a finding aid removes its folders, and no other's" {
   with_folders([open(1, 1)], () => {
     _ = add_aid("reed-2")
     _ = add_folders([open(1, 1, "Maps")], id: "reed-2")
-    expect shows_in_both("Letters") and not shows_in_both("Maps")
+    expect shown().has("Letters") and not shown().has("Maps")
     expect remove_aid().status() == 204
     expect anonymous().get("/aids/reed").status() == 404
     expect add_aid("reed").status() == 201
-    expect not shows_in_both("Letters") and anonymous().get("/aids/reed-2").contains("Maps")
+    expect not shown().has("Letters") and anonymous().get("/aids/reed-2").contains("Maps")
   })
 }
 
@@ -471,8 +454,7 @@ test "the front page lists published finding aids by title, and staff see drafts
 test "an accented title is listed among the others with its letter" {
   with_server(() => {
     for id, title in ["Zorn papers", "Éliot papers", "Abbot papers"] { _ = add_aid("{id}", title) }
-    expect reading.texts_of(anonymous().get("/").body, "li")
-      == ["Abbot papers", "Éliot papers", "Zorn papers"]
+    expect listed_titles() == ["Abbot papers", "Éliot papers", "Zorn papers"]
   })
 }
 
@@ -488,7 +470,7 @@ test "a name is listed where a researcher would look for it, however it's writte
 
   with_server(() => {
     for id, title in titles.reversed() { _ = add_aid("{id}", title) }
-    expect reading.texts_of(anonymous().get("/").body, "li") == titles
+    expect listed_titles() == titles
   })
 }
 
@@ -513,7 +495,7 @@ fn long_list() -> List<Folder> { List.filled_by(100, i => open(1, i, "Letters {i
 
 test "a large page or download is compressed for a client that accepts it" {
   with_folders(long_list(), () => {
-    path = each("/aids/reed", "/aids/reed/containers.csv")
+    path = each(public_paths)
     plain = anonymous().get(path)
     packed = anonymous().with_header("accept-encoding", "gzip").get(path)
     expect packed.header("content-encoding") == "gzip" and plain.contains("Letters 99")
@@ -524,7 +506,7 @@ test "a large page or download is compressed for a client that accepts it" {
 
 test "a reload gets 304 until what's shown changes" {
   with_folders(long_list() + [restricted(2, 1)], () => {
-    path = each("/aids/reed", "/aids/reed/containers.csv")
+    path = each(public_paths)
     first = anonymous().get(path)
     expect first.header("cache-control") == "no-cache"
     reader = anonymous().with_header("if-none-match", first.header("etag"))
@@ -543,48 +525,45 @@ test "readers who reload during a restriction don't leave an old copy for later 
     _ = simulate(only: [], () => tasks.map_index(4, i => {
       if i == 0 {
         expect change_folder(1, 2, `{"restriction":"Closed"}`).status() == 200
-        expect not shows_in_both("Diary")
+        expect not shown().has("Diary")
       } else {
         expect anonymous().get("/aids/reed").status() == 200
         expect anonymous().get("/aids/reed/containers.csv").status() == 200
       }
     }))
 
-    expect shows_in_both("Letters") and not shows_in_both("Diary")
+    expect shown().has("Letters") and not shown().has("Diary")
   })
 }
 
 test "whatever fails, the public sees a restriction if it was saved" {
   with_folders([open(1, 1), open(1, 2, "Diary")], () => {
-    expect shows_in_both("Diary")
+    expect shown().has("Diary")
     reply = simulate(() => change_folder(1, 2, `{"restriction":"Closed"}`))
     is_saved = saved_folders()[1].restriction is not none
     expect is_saved or reply.end is not :status(200)
-    expect shows_in_both("Diary") == not is_saved
+    expect shown().has("Diary") == not is_saved
   })
 }
 
-// How many pages and downloads the server has rendered.
-fn render_count() -> Int { Rendered.put.calls.size }
-
 test "however many readers arrive at once after an edit, each form is rendered once" {
   with_folders([open(1, 1), open(1, 2, "Diary")], () => {
-    expect shows_in_both("Diary")
+    expect shown().has("Diary")
     expect change_folder(1, 2, `{"restriction":"Closed"}`).status() == 200
     before = render_count()
-    _ = simulate(only: [], () => tasks.map_index(4, _ => { expect not shows_in_both("Diary") }))
+    _ = simulate(only: [], () => tasks.map_index(4, _ => { expect not shown().has("Diary") }))
     expect render_count() == before + 2
   })
 }
 
 test "readers who arrive among edits cause at most a render for each, and miss none that's saved" {
   with_folders([open(1, 1), open(1, 2, "Diary"), open(1, 3, "Wills")], () => {
-    path = each("/aids/reed", "/aids/reed/containers.csv")
+    path = each(public_paths)
     _ = simulate(only: [], () => tasks.map_index(7, i => {
       if i < 2 {
         expect change_folder(1, 2 + i, `{"restriction":"Closed"}`).status() == 200
-        shown = anonymous().get(path)
-        expect shown.contains("Letters") and not shown.contains(["Diary", "Wills"][i])
+        reply = anonymous().get(path)
+        expect reply.contains("Letters") and not reply.contains(["Diary", "Wills"][i])
       } else {
         expect anonymous().get(path).contains("Letters")
       }
@@ -596,9 +575,9 @@ test "readers who arrive among edits cause at most a render for each, and miss n
 
 test "work on a draft doesn't cause a published finding aid to be rendered again" {
   with_folders([open(1, 1)], () => {
-    expect shows_in_both("Letters") and render_count() == 2
+    expect shown().has("Letters") and render_count() == 2
     expect add_aid("hale", is_published: false).status() == 201
-    expect shows_in_both("Letters")
+    expect shown().has("Letters")
     expect render_count() == 2
   })
 }
@@ -610,25 +589,14 @@ test "a page that's rendered while its finding aid is removed doesn't come back 
         expect remove_aid().status() == 204
         expect anonymous().get("/aids/reed").status() == 404
         expect add_aid("reed").status() == 201
-        expect not shows_in_both("Diary")
+        expect not shown().has("Diary")
       } else {
         expect anonymous().get("/aids/reed").status() is 200 | 404
       }
     }))
 
-    expect shown_folders() == some([])
+    expect shown().folders() == some([])
   })
-}
-
-// All that the public can learn of "reed": its folders, or none if it isn't published.
-fn shown_folders() -> List<Folder>? {
-  (page, file) = (anonymous().get("/aids/reed"), anonymous().get("/aids/reed/containers.csv"))
-  expect page.status() == file.status()
-  expect anonymous().get("/").contains("/aids/reed") == (page.status() == 200)
-  if page.status() == 404 { return none }
-  rows = reading.rows_of_page(page.body)
-  expect reading.rows_of_download(file.body) == rows
-  reading.expanded(rows)
 }
 
 test "whatever fails, a removal or a withdrawal is saved whole or not at all" {
@@ -641,15 +609,15 @@ test "whatever fails, a removal or a withdrawal is saved whole or not at all" {
 
   (method, path, body, once_saved) = each(edits)
   with_folders(folders, () => {
-    expect shown_folders() == folders
+    expect shown().folders() == folders
     reply = simulate(() => archivist().call(method, path, body))
     was_confirmed = reply.end is :status(200) | :status(204)
-    shown = shown_folders()
-    expect shown == once_saved or (shown == folders and not was_confirmed)
+    after = shown().folders()
+    expect after == once_saved or (after == folders and not was_confirmed)
 
     power_loss()
     start([])
-    expect shown_folders() == shown
+    expect shown().folders() == after
   })
 }
 
@@ -661,7 +629,7 @@ test "batches that go ahead of the same folder at once are all kept, and readers
     lists = between.map(added => [open(1, 1)] + added + [open(1, 2)])
     _ = simulate(only: [], () => tasks.map_index(3, i => {
       if i == 2 {
-        expect lists.has(reading.expanded(reading.rows_of_page(anonymous().get("/aids/reed").body)))
+        expect lists.has(reading.expanded(page_rows()))
       } else {
         batch = if i == 0 { maps } else { wills }
         expect add_folders(batch, Place { box: 1, number: 2 }, archivist(["ann", "bo"][i])).status()
@@ -669,7 +637,7 @@ test "batches that go ahead of the same folder at once are all kept, and readers
       }
     }))
 
-    expect lists[3..].has(saved_folders()) and shown_folders() == saved_folders()
+    expect lists[3..].has(saved_folders()) and shown().folders() == saved_folders()
   })
 }
 
@@ -757,7 +725,7 @@ fn page_lines() -> List<Text> { page_rows().map(row => "{row.title}: {row.locati
 
 test "a sheet with no version fills an empty list, and only once" {
   with_sheet(_ => {
-    row = only_row()
+    row = shown().only_row()
     expect row.count == "3" and row.location == "Box 3, folders 8–9; Box 4, folder 1"
     expect outcome(put_sheet(first_sheet)) == "409 stale_sheet"
     expect put_sheet(first_sheet, by: anonymous()).status() == 401
@@ -784,7 +752,7 @@ test "a sheet can't undo a colleague's restriction" {
   with_sheet(sheet => {
     expect change_folder(3, 8, `{"restriction":"Closed"}`, archivist("bo")).status() == 200
     expect outcome(put_sheet(sheet, each("", "?lift=1", "?preview=true"))) == "409 stale_sheet"
-    expect shown_folders() == some([open(3, 9), open(4, 1)])
+    expect shown().folders() == some([open(3, 9), open(4, 1)])
   })
 }
 
@@ -833,7 +801,7 @@ test "a restriction is lifted only if the upload says how many it lifts" {
 
     expect saved_folders() == first_list()
     expect outcome(put_sheet(sent, "?lift=1")) == changes
-    expect reading.total_of_page(anonymous().get("/aids/reed").body) == total
+    expect page_total() == total
   })
 }
 
@@ -842,13 +810,13 @@ test "a sheet that moves a restricted title to an open row has to be confirmed" 
   with_folders([open(1, 1), open(1, 2, "Diary"), restricted(1, 3, medical)], () => {
     sent = edited(edited(sheet_of(), medical, "Diary"), "1,2,Diary", "1,2,{medical}")
     expect outcome(put_sheet(sent)) == "409 lifts_restrictions"
-    expect shows_in_both("Diary") and not shows_in_both(medical)
+    expect shown().has("Diary") and not shown().has(medical)
 
     changes = `{"added":0,"removed":0,"changed":2,"lifted":[],`
       + `"revealed":[{"box":1,"number":2,"title":"Medical files of J. Doe"}]}`
     expect put_sheet(sent, "?preview=true").body == changes
     expect put_sheet(sent, "?lift=1").body == changes
-    expect shows_in_both(medical)
+    expect shown().has(medical)
   })
 }
 
@@ -862,7 +830,7 @@ test "lift counts the lifted and the revealed together, and a title that's open 
       expect outcome(put_sheet(sent, query)) == "409 lifts_restrictions"
     }
 
-    expect not shows_in_both("Case files")
+    expect not shown().has("Case files")
     expect outcome(put_sheet(sent, "?lift=2")) == changes
     expect outcome(put_sheet(sheet_of() + "2,2,Case files,1901")) == "+1 -0 ~0"
   })
@@ -1014,15 +982,15 @@ fn with_notes(scene: fn()) {
 test "staff see the notes of open and restricted folders, and researchers don't" {
   with_notes(() => {
     expect saved_notes() == ["3/8 {torn}", "3/9 null", "4/1 null", "4/2 Ask the donor"]
-    row = only_row()
+    row = shown().only_row()
     expect row.count == "3" and row.location == "Box 3, folders 8–9; Box 4, folder 1"
-    expect not shows_in_both("Torn") and not shows_in_both("donor")
+    expect not shown().has("Torn") and not shown().has("donor")
   })
 }
 
 test "setting a note changes nothing else, and a reload still gets 304" {
   with_notes(() => {
-    path = each("/aids/reed", "/aids/reed/containers.csv")
+    path = each(public_paths)
     first = anonymous().get(path)
     var wanted = saved_folders()
     wanted[1].note = "With the conservator"
@@ -1040,7 +1008,7 @@ test "a folder keeps its note through other changes, even to its box or number" 
   with_notes(() => {
     expect set_note(3, 9, "With the conservator").status() == 200
     expect change_folder(3, 9, `{"number":10}`).text_at("note") == "With the conservator"
-    expect only_row().location == "Box 3, folder 8; Box 3, folder 10; Box 4, folder 1"
+    expect shown().only_row().location == "Box 3, folder 8; Box 3, folder 10; Box 4, folder 1"
 
     patch = `{"box":5,"title":"Maps","dates":"1902","restriction":"Closed"}`
     expect change_folder(3, 10, patch).text_at("note") == "With the conservator"
@@ -1053,7 +1021,7 @@ test "clearing a note leaves its folder restricted" {
     reply = change_folder(4, 2, `{"note":null}`)
     expect reply.json_at("note") == "null" and reply.text_at("restriction") == "Closed until 2050"
     expect saved_folders()[3] == first_list()[3]
-    expect reading.total_of_page(anonymous().get("/aids/reed").body) == "3 folders"
+    expect page_total() == "3 folders"
   })
 }
 
@@ -1156,8 +1124,7 @@ fn without_note_column(sheet: Str) -> Text {
 
 test "a sheet may clear a note, and may leave out the Note column only once there are none" {
   with_folders(glass_list(), () => {
-    paths = ["/aids/reed", "/aids/reed/containers.csv"]
-    shown = paths.map(path => anonymous().get(path).body)
+    bodies = public_paths.map(path => anonymous().get(path).body)
     too_long = edited(sheet_of(), "Deeds,1901,,", "Deeds,1901,,{"x".repeat(201)}")
     expect problems_with(too_long) == [`2 "Note"`]
     for query in ["", "?preview=true"] {
@@ -1167,7 +1134,7 @@ test "a sheet may clear a note, and may leave out the Note column only once ther
     expect saved_folders() == glass_list()
     expect outcome(put_sheet(edited(sheet_of(), cracked, ""))) == "+0 -0 ~1"
     expect saved_notes() == ["1/1 null", "1/2 null", "1/3 null"]
-    expect paths.map(path => anonymous().get(path).body) == shown
+    expect public_paths.map(path => anonymous().get(path).body) == bodies
     expect outcome(put_sheet(without_note_column(sheet_of()))) == "+0 -0 ~0"
   })
 }
@@ -1248,8 +1215,8 @@ fn example_path(pattern: Str) -> Text {
 
 test "every route but the public ones refuses a stranger" {
   with_folders([restricted(1, 1)], () => {
-    public_paths = ["/", "/aids/:id", "/aids/:id/containers.csv", "/healthz"]
-    routes = scenarios.served_routes().filter(((_, path)) => not public_paths.has(path))
+    for_anyone = ["/", "/aids/:id", "/aids/:id/containers.csv", "/healthz"]
+    routes = scenarios.served_routes().filter(((_, path)) => not for_anyone.has(path))
     expect routes.size == 11
     for (method, pattern) in routes {
       path = example_path(pattern)
@@ -1311,7 +1278,7 @@ test "a researcher can't tell that a restricted folder was added" {
       add_folders([restricted(7, 1)], Place { box: 1, number: 2 })
     })
 
-    worlds.also_get(["/aids/reed", "/aids/reed/containers.csv"])
+    worlds.also_get(public_paths)
   })
 }
 
@@ -1319,7 +1286,7 @@ test "a researcher who saw a folder can't tell whether it was then restricted or
   two_worlds.run(with_server, worlds => {
     _ = add_aid("reed")
     _ = add_folders([open(1, 1), open(1, 2, "Diary"), open(1, 3)])
-    expect shows_in_both("Diary")
+    expect shown().has("Diary")
     _ = worlds.secretly_either(
       owner: archivist(),
       outsiders: [anonymous()],
@@ -1327,7 +1294,7 @@ test "a researcher who saw a folder can't tell whether it was then restricted or
       () => remove_folder(1, 2),
     )
 
-    worlds.also_get(["/aids/reed", "/aids/reed/containers.csv"])
+    worlds.also_get(public_paths)
   })
 }
 
@@ -1335,12 +1302,12 @@ test "a researcher can't tell that a note was set, reworded or cleared" {
   (set, clear) = (`{"note":"Lost"}`, `{"note":null}`)
   (box, number, patch) = each((3, 9, set), (3, 8, set), (4, 2, set), (3, 8, clear), (4, 2, clear))
   two_worlds.run(with_notes, worlds => {
-    expect shows_in_both("Letters")
+    expect shown().has("Letters")
     _ = worlds.secretly(owner: archivist(), outsiders: [anonymous()], () => {
       change_folder(box, number, patch)
     })
 
-    worlds.also_get(["/aids/reed", "/aids/reed/containers.csv"])
+    worlds.also_get(public_paths)
   })
 }
 
@@ -1350,7 +1317,7 @@ test "a researcher can't tell that there's a draft" {
       add_aid("reed", is_published: false)
     })
 
-    worlds.also_get(["/aids/reed", "/aids/reed/containers.csv"])
+    worlds.also_get(public_paths)
   })
 }
 
@@ -1649,19 +1616,14 @@ fn Model.check(self, id: Str) {
     expect list_folders(id).status() == 404
   }
 
-  expect reading.texts_of(anonymous().get("/").body, "li").has(id) == @is_published
-  (page, file) = (anonymous().get("/aids/{id}"), anonymous().get("/aids/{id}/containers.csv"))
-  if not @is_published {
-    expect page.status() == 404 and file.status() == 404
-    return
-  }
-
-  shown = @folders
+  expect listed_titles().has(id) == @is_published
+  wanted = @folders
     .filter(folder => folder.restriction is none)
     .map(folder => Folder { ..folder, note: none })
-  expect reading.expanded(reading.rows_of_page(page.body)) == shown
-  expect reading.expanded(reading.rows_of_download(file.body)) == shown
-  expect reading.total_of_page(page.body) == shown.size.with_noun("folder", "folders")
+  expect shown(id).folders() == if @is_published { some(wanted) } else { none }
+  if @is_published {
+    expect page_total(id) == wanted.size.with_noun("folder", "folders")
+  }
 }
 
 // Both finding aids begin with four folders, of which one has a note. Both are read after each
