@@ -17,14 +17,20 @@ import ./helpers/researchers {
   download_rows, listed_titles, page_rows, page_total, public_paths, render_count, shown,
 }
 import ./helpers/samples { open, restricted }
+import ./helpers/setups { first_list, first_sheet, torn, with_folders, with_notes, with_sheet }
+import ./helpers/spreadsheets {
+  edited, outcome, problems_with, put_sheet, sheet_of, without_note_column, without_row,
+}
 
 with scenarios
 
 pub fn token_of(name: Str) -> Text { "{name}-0123456789abcdef" }
 
-fn with_server(scene: fn()) { with_files([], scene) }
+// Runs `scene` beside a server that has no data, and two archivists.
+pub fn with_server(scene: fn()) { with_files([], scene) }
 
-fn with_files(files: [(Str, [u8])], scene: fn()) {
+// The same, but the disk begins with these files.
+pub fn with_files(files: [(Str, [u8])], scene: fn()) {
   tokens = "STAFF_TOKENS=ann:{token_of("ann")},bo:{token_of("bo")}"
   scenarios.run(main, settings: [tokens], files: files, scene)
 }
@@ -77,15 +83,6 @@ test "staff read back a finding aid as they entered and changed it, up to its li
       expect aid.json_at("is_published") == is_published
       expect change_aid(`{"is_published":true}`, id: id).status() == 200
     }
-  })
-}
-
-// Runs `scene` on a server that has one published finding aid, whose id is "reed".
-fn with_folders(folders: [Folder], scene: fn()) {
-  with_server(() => {
-    expect add_aid("reed").status() == 201
-    expect add_folders(copy folders).status() == 201
-    scene()
   })
 }
 
@@ -652,12 +649,6 @@ test "folders that are added while their finding aid is removed don't come back 
   })
 }
 
-fn sheet_of(id: Str = "reed") -> Text {
-  reply = archivist().get("/staff/aids/{id}/folders.csv")
-  expect reply.status() == 200
-  reply.body
-}
-
 test "staff download every folder as a sheet, even from a draft" {
   with_folders([open(4, 1), restricted(3, 6), open(3, 4, "May 1950")], () => {
     expect change_aid(`{"is_published":false}`).status() == 200
@@ -672,52 +663,6 @@ test "staff download every folder as a sheet, even from a draft" {
     ]
 
     expect archivist().get("/staff/aids/hale/folders.csv").status() == 404
-  })
-}
-
-fn put_sheet(text: Str, query: Str = "", id: Str = "reed", by: TestClient = archivist()) -> Reply {
-  by.with_header("content-type", "text/csv")
-    .call_with_bytes("PUT", "/staff/aids/{id}/folders.csv{query}", text)
-}
-
-data ShownTitle is json.Json { box: Int, number: Int, title: Text }
-
-// What an accepted upload or preview says, as in "+1 -1 ~0 lifted 4/2 revealed 5/1 Wills".
-fn outcome(reply: Reply) -> Text {
-  if reply.status() != 200 { return "{reply.status()} {reply.text_at("error")}" }
-  counts = "+{reply.int_at("added")} -{reply.int_at("removed")} ~{reply.int_at("changed")}"
-  lifted = json.decode<List<Place>>(reply.json_at("lifted"))
-  revealed = json.decode<List<ShownTitle>>(reply.json_at("revealed"))
-  counts
-    + lifted.map(place => " lifted {place.box}/{place.number}").join("")
-    + revealed.map(row => " revealed {row.box}/{row.number} {row.title}").join("")
-}
-
-// Changes the one place in a sheet that has this text.
-fn edited(sheet: Str, from: Str, to: Str) -> Text {
-  expect sheet.count(from) == 1
-  sheet.replace(from, to)
-}
-
-const first_sheet = """
-  Title,BOX,Folder,Restriction,Dates
-  Letters ,3,8,,1901
-  Letters,3,9,,1901
-  ,,,,
-  Letters,4,1,,1901
-  Medical files,4,2,Closed until 2050
-  """
-
-fn first_list() -> List<Folder> {
-  [open(3, 8), open(3, 9), open(4, 1), Folder { ..restricted(4, 2), dates: "undated" }]
-}
-
-// Runs `scene` once "reed" has been filled from `first_sheet`, and gives it a new download.
-fn with_sheet(scene: fn(Text)) {
-  with_folders([], () => {
-    expect put_sheet(first_sheet).body
-      == `{"added":4,"removed":0,"changed":0,"lifted":[],"revealed":[]}`
-    scene(sheet_of())
   })
 }
 
@@ -836,16 +781,6 @@ test "lift counts the lifted and the revealed together, and a title that's open 
   })
 }
 
-// The row and the column of each problem in a sheet that's refused, as in `3 "Box"`.
-fn problems_with(sheet: Str) -> List<Text> {
-  reply = put_sheet(sheet)
-  expect outcome(reply) == "400 bad_sheet" and put_sheet(sheet, "?preview=true").body == reply.body
-  List.filled_by(Size(reply.int_at("problems.size")), i => {
-    expect not reply.text_at("problems.{i}.message").is_empty()
-    "{reply.int_at("problems.{i}.row")} {reply.json_at("problems.{i}.column")}"
-  })
-}
-
 test "a bad sheet is refused with its problems, and nothing is saved" {
   folders: List<Folder> = each([], [restricted(9, 9)])
   with_folders(folders, () => {
@@ -958,27 +893,6 @@ test "whatever fails, a sheet is saved whole or not at all, and a retry gets the
   })
 }
 
-const torn: Note = "Torn, so fetch it on a board"
-
-// Runs `scene` once "reed" has the folders of `first_list`, of which the first and last have notes.
-fn with_notes(scene: fn()) {
-  with_folders([], () => {
-    body = """
-      \{"folders": [
-        \{"box": 3, "number": 8, "title": "Letters", "dates": "1901", "restriction": null,
-          "note": "{torn}"},
-        \{"box": 3, "number": 9, "title": "Letters", "dates": "1901", "restriction": null},
-        \{"box": 4, "number": 1, "title": "Letters", "dates": "1901", "restriction": null,
-          "note": null},
-        \{"box": 4, "number": 2, "title": "Medical files", "restriction": "Closed until 2050",
-          "note": "Ask the donor"}]}
-      """
-
-    expect post_folders(body).status() == 201
-    scene()
-  })
-}
-
 test "staff see the notes of open and restricted folders, and researchers don't" {
   with_notes(() => {
     expect saved_notes() == ["3/8 {torn}", "3/9 null", "4/1 null", "4/2 Ask the donor"]
@@ -1078,13 +992,6 @@ test "each folder gets its row's note, whatever was at its box and number" {
   })
 }
 
-fn without_row(sheet: Str, box: Int, number: Int) -> Text {
-  lines = sheet.lines().map(line => Text(line))
-  kept = lines.filter(line => not line.starts_with("{box},{number},"))
-  expect kept.size == lines.size - 1
-  kept.join("\n")
-}
-
 test "a folder that a sheet leaves out loses its note for good" {
   with_notes(() => {
     expect put_sheet(without_row(sheet_of(), 3, 8)).int_at("removed") == 1
@@ -1113,13 +1020,6 @@ test "a note moves with its row when a sheet changes its number or its box" {
     expect outcome(put_sheet(edited(sheet_of(), "1,3,Glass", "7,3,Glass"))) == "+1 -1 ~0"
     expect saved_notes() == ["1/1 null", "1/2 null", "7/3 {cracked}", "1/4 null"]
   })
-}
-
-// The sheet as it would be with its Note column deleted.
-fn without_note_column(sheet: Str) -> Text {
-  var text = ""
-  for row in csv.rows(sheet, ',') { csv.add_exact_row(edit text, row[..5] + row[6..], ',') }
-  text
 }
 
 test "a sheet may clear a note, and may leave out the Note column only once there are none" {
