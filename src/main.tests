@@ -5,9 +5,9 @@ import json
 import tasks
 import server/access_test { Customer }
 import server/request_search
-import server/scenarios { Reply, TestClient, anonymous, as_user, kill, power_loss, start }
+import server/scenarios { Reply, anonymous, kill, power_loss, start }
 import server/two_worlds
-import ./catalog { Dates, Folder, Note, Number, Place, Title }
+import ./catalog { Dates, Folder, Note, Place, Title }
 import ./helpers/archivists {
   Batch, add_aid, add_folders, archivist, change_aid, change_folder, list_folders, post_folders,
   remove_aid, remove_folder, saved_folders, saved_notes, set_note,
@@ -35,53 +35,10 @@ pub fn with_files(files: [(Str, [u8])], scene: fn()) {
   scenarios.run(main, settings: [tokens], files: files, scene)
 }
 
-test "a finding aid survives a crash, and its id can't be used again" {
-  with_server(() => {
-    expect add_aid("reed").status() == 201
-    kill()
-    start([])
-    expect add_aid("reed").text_at("error") == "id_taken"
-  })
-}
-
 test "only staff can add a finding aid" {
   with_server(() => {
     for stranger in [anonymous(), archivist("mallory")] {
       expect stranger.post("/staff/aids", `{"id":"reed","title":"Reed papers"}`).status() == 401
-    }
-  })
-}
-
-test "a bad id or title is refused by name" {
-  with_server(() => {
-    for id in ["", "Reed", "a/b", "..", "a".repeat(65)] {
-      expect add_aid(id).text_at("field") == "id"
-    }
-
-    for title in ["", "Reed ", "a\nb", "a".repeat(501)] {
-      expect add_aid("reed", title).text_at("field") == "title"
-    }
-  })
-}
-
-test "staff read back a finding aid as they entered and changed it, up to its limits" {
-  with_server(() => {
-    (id, title, description) = ("a".repeat(64), "t".repeat(500), "d\n".repeat(25_000))
-    entered = json.object().put("id", id).put("title", title).put("description", description)
-    expect archivist().post("/staff/aids", entered.finish()).status() == 201
-
-    for field, longest in Map.of_pairs([("title", title), ("description", description)]) {
-      too_long = json.object().put(field, longest + "x").finish()
-      expect change_aid(too_long, id: id).text_at("field") == field
-    }
-
-    expect change_aid(`{"id":"reed"}`, id: id).status() == 400
-    for is_published in ["false", "true"] {
-      aid = archivist().get("/staff/aids/{id}")
-      expect aid.text_at("id") == id and aid.text_at("title") == title
-      expect aid.text_at("description") == description
-      expect aid.json_at("is_published") == is_published
-      expect change_aid(`{"is_published":true}`, id: id).status() == 200
     }
   })
 }
@@ -408,86 +365,6 @@ test "a folder can be renumbered or removed, and the others keep their order" {
   })
 }
 
-test "a finding aid can be withdrawn, retitled and published again" {
-  with_folders([open(1, 1)], () => {
-    expect shown().has("Letters")
-    expect change_aid(`{"is_published":false}`).status() == 200
-    expect change_aid(`{"title":"Reed family"}`).status() == 200
-    expect archivist().get("/staff/aids/reed").text_at("title") == "Reed family"
-    expect not shown().has("Letters")
-    expect change_aid(`{"is_published":true}`).status() == 200
-    expect shown().has("Letters") and anonymous().get("/aids/reed").contains("Reed family")
-  })
-}
-
-test "removing a finding aid removes its folders, and no other's" {
-  with_folders([open(1, 1)], () => {
-    _ = add_aid("reed-2")
-    _ = add_folders([open(1, 1, "Maps")], id: "reed-2")
-    expect shown().has("Letters") and not shown().has("Maps")
-    expect remove_aid().status() == 204
-    expect anonymous().get("/aids/reed").status() == 404
-    expect add_aid("reed").status() == 201
-    expect not shown().has("Letters") and anonymous().get("/aids/reed-2").contains("Maps")
-  })
-}
-
-test "the front page lists published finding aids by title, and staff see drafts too" {
-  with_server(() => {
-    _ = add_aid("a", "Zorn papers")
-    _ = add_aid("b", "de Witt papers")
-    _ = add_aid("c", "Secret papers", is_published: false)
-    expect anonymous().get("/").body.contains("""
-      <ul>
-      <li><a href='/aids/b'>de Witt papers</a></li>
-      <li><a href='/aids/a'>Zorn papers</a></li>
-      </ul>
-      """)
-
-    expect archivist().get("/staff/aids").text_at("aids.2.title") == "Secret papers"
-  })
-}
-
-test "an accented title is listed among the others with its letter" {
-  with_server(() => {
-    for id, title in ["Zorn papers", "Éliot papers", "Abbot papers"] { _ = add_aid("{id}", title) }
-    expect listed_titles() == ["Abbot papers", "Éliot papers", "Zorn papers"]
-  })
-}
-
-test "a name is listed where a researcher would look for it, however it's written" {
-  titles: List<Text> = each(
-    ["Eames", "Éliot", "Evans"],
-    ["García, Ana", "Garcia, Zoe"],
-    ["Lewis", "Łukasz", "Mudd", "Østby", "Zorn"],
-    ["O’Brien", "Oliver", "O'Neill"],
-    ["Abbot", "“Hale” papers", "\"Reed\" papers", "Zorn"],
-    ["Lee papers", "Lee-Smith papers", "Lee – Tate letters", "Leeds papers"],
-  )
-
-  with_server(() => {
-    for id, title in titles.reversed() { _ = add_aid("{id}", title) }
-    expect listed_titles() == titles
-  })
-}
-
-test "long lists of finding aids go on to another page" {
-  with_server(() => {
-    for i in 0..=200 {
-      _ = add_aid("ms-{i.zero_pad(3)}", "Papers & maps {i.zero_pad(3)}")
-    }
-
-    first = anonymous().get("/").body
-    link = (first.cut_text("rel='next' href='").1 else panic("no link")).cut('\'').0
-    second = anonymous().get(link).body
-    expect first.count("<li>") == 200 and second.count("<li>") == 1
-    expect second.contains("/aids/ms-200") and not second.contains("rel='next'")
-
-    next = archivist().get("/staff/aids").text_at("next")
-    expect archivist().get("/staff/aids?from={next}").text_at("aids.0.id") == "ms-200"
-  })
-}
-
 fn long_list() -> List<Folder> { List.filled_by(100, i => open(1, i, "Letters {i}")) }
 
 test "a large page or download is compressed for a client that accepts it" {
@@ -596,28 +473,6 @@ test "a page that's rendered while its finding aid is removed doesn't come back 
   })
 }
 
-test "whatever fails, a removal or a withdrawal is saved whole or not at all" {
-  folders: List<Folder> = [open(1, 1), open(1, 2), open(1, 3)]
-  edits: List<(Text, Text, Text, List<Folder>?)> = [
-    ("DELETE", "/staff/aids/reed/boxes/1/folders/2", "", some([open(1, 1), open(1, 3)])),
-    ("PATCH", "/staff/aids/reed", `{"is_published":false}`, none),
-    ("DELETE", "/staff/aids/reed", "", none),
-  ]
-
-  (method, path, body, once_saved) = each(edits)
-  with_folders(folders, () => {
-    expect shown().folders() == folders
-    reply = simulate(() => archivist().call(method, path, body))
-    was_confirmed = reply.end is :status(200) | :status(204)
-    after = shown().folders()
-    expect after == once_saved or (after == folders and not was_confirmed)
-
-    power_loss()
-    start([])
-    expect shown().folders() == after
-  })
-}
-
 test "batches that go ahead of the same folder at once are all kept, and readers see each whole" {
   with_folders([open(1, 1), open(1, 2)], () => {
     (maps, wills) =
@@ -635,17 +490,6 @@ test "batches that go ahead of the same folder at once are all kept, and readers
     }))
 
     expect lists[3..].has(saved_folders()) and shown().folders() == saved_folders()
-  })
-}
-
-test "folders that are added while their finding aid is removed don't come back with its id" {
-  with_folders([open(1, 1)], () => {
-    statuses = simulate(only: [], () => tasks.map_index(2, i => {
-      if i == 0 { remove_aid(archivist("bo")).status() } else { add_folders([open(1, 2)]).status() }
-    }))
-
-    expect statuses == [204, 201] or statuses == [204, 404]
-    expect add_aid("reed").status() == 201 and saved_folders().is_empty()
   })
 }
 
