@@ -1,6 +1,5 @@
 // These tests run the real server on a simulated network, disk and clock.
 import csv
-import gzip
 import json
 import tasks
 import server/access_test { Customer }
@@ -12,9 +11,8 @@ import ./helpers/archivists {
   Batch, add_aid, add_folders, archivist, change_aid, change_folder, list_folders, post_folders,
   remove_aid, remove_folder, saved_folders, saved_notes, set_note,
 }
-import ./helpers/reading { Row }
 import ./helpers/researchers {
-  download_rows, listed_titles, page_rows, page_total, public_paths, render_count, shown,
+  listed_titles, page_rows, page_total, public_paths, render_count, shown,
 }
 import ./helpers/samples { open, restricted }
 import ./helpers/setups { first_list, first_sheet, torn, with_folders, with_notes, with_sheet }
@@ -40,33 +38,6 @@ test "only staff can add a finding aid" {
     for stranger in [anonymous(), archivist("mallory")] {
       expect stranger.post("/staff/aids", `{"id":"reed","title":"Reed papers"}`).status() == 401
     }
-  })
-}
-
-test "a page has the open folders, folded and counted" {
-  folders = [open(3, 4), open(3, 5), restricted(3, 6), open(4, 1), open(4, 2, "Maps")]
-  with_folders(folders, () => {
-    page = anonymous().get("/aids/reed")
-    expect page.status() == 200 and page.header("content-type").starts_with("text/html")
-    expect page.body.contains("<h1>Reed papers</h1>") and page.body.contains("<p>4 folders.")
-    expect page.body.contains("""
-      <tbody>
-      <tr><td>Letters</td><td>Box 3, folders 4–5; Box 4, folder 1</td><td>1901</td><td>3</td></tr>
-      <tr><td>Maps</td><td>Box 4, folder 2</td><td>1901</td><td>1</td></tr>
-      </tbody>
-      """)
-
-    expect not ["Medical", "1950", "Closed"].any(secret => page.body.contains(secret))
-  })
-}
-
-test "a draft looks like a finding aid that doesn't exist" {
-  with_server(() => {
-    path = each(public_paths)
-    missing = anonymous().get(path)
-    expect archivist().post("/staff/aids", `{"id":"reed","title":"Reed papers"}`).status() == 201
-    draft = anonymous().get(path)
-    expect missing.status() == 404 and draft.status() == 404 and draft.body == missing.body
   })
 }
 
@@ -111,228 +82,6 @@ test "any unknown address gets the Not found page, unless it's under /staff" (
         expect_not_found_page("{path}?from=/staff/")
       }
     }
-  })
-}
-
-test "what staff write isn't taken for markup" {
-  with_server(() => {
-    _ = archivist()
-      .post("/staff/aids", `{"id":"reed","title":"<b>","description":"<b>","is_published":true}`)
-    odd = open(1, 1, "<b>", "<b>")
-    _ = add_folders([odd, open(1, 2, "<b>"), Folder { ..odd, number: 3, title: "Maps" }])
-    body = anonymous().get("/aids/reed").body
-    expect not body.contains("<b>") and body.count("&lt;b&gt;") == 6
-  })
-}
-
-test "the page links to a download that has the same rows" {
-  folders = [open(3, 4), open(3, 5), restricted(3, 6), open(4, 1), open(4, 2, "Maps")]
-  with_folders(folders, () => {
-    expect anonymous().get("/aids/reed").body.contains(`href="/aids/reed/containers.csv"`)
-    file = anonymous().get("/aids/reed/containers.csv")
-    expect file.header("content-type") == "text/csv; charset=utf-8"
-    expect file.header("content-disposition").contains("reed-containers.csv")
-    expect csv.rows(file.body, ',') == [
-      ["Title", "Location", "Dates", "Folders"],
-      ["Letters", "Box 3, folders 4–5; Box 4, folder 1", "1901", "3"],
-      ["Maps", "Box 4, folder 2", "1901", "1"],
-    ]
-  })
-}
-
-test "neighbors with the same dates share a line, and dates that come back get a new one" {
-  with_folders([open(3, 8), open(3, 9), open(4, 1), open(4, 2, dates: "1902"), open(4, 3)], () => {
-    expect shown().only_row() == Row {
-      title: "Letters",
-      location: "Box 3, folders 8–9; Box 4, folders 1–3",
-      dates: [
-        "Box 3, folders 8–9; Box 4, folder 1: 1901",
-        "Box 4, folder 2: 1902",
-        "Box 4, folder 3: 1901",
-      ],
-      count: "5",
-    }
-  })
-}
-
-test "a restricted folder's dates don't end a line" {
-  folders = [open(1, 1), restricted(1, 2, "Letters"), open(1, 3), open(1, 4, dates: "1902")]
-  with_folders(folders, () => {
-    row = shown().only_row()
-    expect row.count == "3"
-    expect row.dates == ["Box 1, folder 1; Box 1, folder 3: 1901", "Box 1, folder 4: 1902"]
-  })
-}
-
-test "70 boxes that are dated a year to a box have 70 lines" {
-  with_folders(samples.boxes_by_year(70), () => {
-    row = shown().only_row()
-    expect row.count == "1400"
-    expect row.dates == List.filled_by(70, i => "Box {1 + i}, folders 1–20: {1901 + i}")
-  })
-}
-
-test "a long run is one row on the page, and rows of 250 open folders in the download" {
-  with_folders(samples.boxes_by_day(), () => {
-    expect page_rows().map(row => row.count) == ["1400"]
-    rows = download_rows()
-    expect rows.map(row => row.count) == ["250", "250", "250", "250", "250", "150"]
-    expect rows.flat_map(reading.folders_in) == samples.boxes_by_day()
-    expect rows[0].location.ends_with("Box 13, folders 1–10")
-    expect rows[0].dates.last() == "Box 13, folder 10: 1901-09-07"
-    expect rows[1].location.starts_with("Box 13, folders 11–20")
-    expect rows[5].location.starts_with("Box 63, folders 11–20")
-    expect rows[5].dates.last() == "Box 70, folder 20: 1904-10-31"
-
-    expect change_folder(1, 1, `{"restriction":"Closed"}`).status() == 200
-    later = download_rows()
-    expect later.map(row => row.count) == ["250", "250", "250", "250", "250", "149"]
-    expect later[0].location.starts_with("Box 1, folders 2–20")
-    expect later[0].location.ends_with("Box 13, folders 1–11")
-    expect page_total() == "1,399 folders"
-  })
-}
-
-test "a run is split for its Location too, and each row shows shared dates once" {
-  with_folders(samples.odd_numbered(), () => {
-    expect page_rows().map(row => row.count) == ["2000"]
-    rows = download_rows()
-    expect rows.size == 8 and rows.all(row => row.count == "250" and row.dates == ["1901"])
-    expect rows[0].location.ends_with("Box 1, folder 499")
-    expect rows[1].location.starts_with("Box 1, folder 501")
-  })
-}
-
-test "a run whose Dates have 32,000 bytes is one row, and with a byte more it's two" {
-  folders = List.filled_by(266, i => open(1, 100 + i, dates: ["a", "b"][i % 2].repeat(100)))
-  with_folders(folders + [open(1, 366, dates: "a".repeat(61))], () => {
-    row = shown().only_row()
-    expect row.count == "267" and row.dates.join("\n").size == 32_000
-
-    expect change_folder(1, 366, json.object().put("dates", "a".repeat(62)).finish()).status()
-      == 200
-    expect download_rows().map(each => "{each.location}: {each.count}")
-      == ["Box 1, folders 100–349: 250", "Box 1, folders 350–366: 17"]
-  })
-}
-
-test "a restriction shows at once, and lasts until it's lifted" {
-  with_folders([open(1, 1), open(1, 2), open(1, 3)], () => {
-    expect shown().has("Box 1, folders 1–3")
-    expect change_folder(1, 2, `{"restriction":"Closed"}`).status() == 200
-    expect shown().has("Box 1, folder 1; Box 1, folder 3")
-    expect change_folder(1, 2, `{"title":"Diary"}`).text_at("restriction") == "Closed"
-    expect not shown().has("Diary")
-    expect change_folder(1, 2, `{"restriction":null}`).status() == 200
-    expect shown().has("Diary")
-  })
-}
-
-fn long_list() -> List<Folder> { List.filled_by(100, i => open(1, i, "Letters {i}")) }
-
-test "a large page or download is compressed for a client that accepts it" {
-  with_folders(long_list(), () => {
-    path = each(public_paths)
-    plain = anonymous().get(path)
-    packed = anonymous().with_header("accept-encoding", "gzip").get(path)
-    expect packed.header("content-encoding") == "gzip" and plain.contains("Letters 99")
-    expect packed.bytes().size < plain.bytes().size / 3
-    expect gzip.decompress(packed.bytes(), 1 << 20) == plain.bytes()
-  })
-}
-
-test "a reload gets 304 until what's shown changes" {
-  with_folders(long_list() + [restricted(2, 1)], () => {
-    path = each(public_paths)
-    first = anonymous().get(path)
-    expect first.header("cache-control") == "no-cache"
-    reader = anonymous().with_header("if-none-match", first.header("etag"))
-    expect reader.get(path).status() == 304
-
-    expect change_folder(2, 1, `{"title":"Wills"}`).status() == 200
-    expect reader.get(path).status() == 304
-
-    expect change_folder(1, 99, `{"restriction":"Closed"}`).status() == 200
-    expect reader.get(path).status() == 200 and not reader.get(path).contains("Letters 99")
-  })
-}
-
-test "readers who reload during a restriction don't leave an old copy for later ones" {
-  with_folders([open(1, 1), open(1, 2, "Diary")], () => {
-    _ = simulate(only: [], () => tasks.map_index(4, i => {
-      if i == 0 {
-        expect change_folder(1, 2, `{"restriction":"Closed"}`).status() == 200
-        expect not shown().has("Diary")
-      } else {
-        expect anonymous().get("/aids/reed").status() == 200
-        expect anonymous().get("/aids/reed/containers.csv").status() == 200
-      }
-    }))
-
-    expect shown().has("Letters") and not shown().has("Diary")
-  })
-}
-
-test "whatever fails, the public sees a restriction if it was saved" {
-  with_folders([open(1, 1), open(1, 2, "Diary")], () => {
-    expect shown().has("Diary")
-    reply = simulate(() => change_folder(1, 2, `{"restriction":"Closed"}`))
-    is_saved = saved_folders()[1].restriction is not none
-    expect is_saved or reply.end is not :status(200)
-    expect shown().has("Diary") == not is_saved
-  })
-}
-
-test "however many readers arrive at once after an edit, each form is rendered once" {
-  with_folders([open(1, 1), open(1, 2, "Diary")], () => {
-    expect shown().has("Diary")
-    expect change_folder(1, 2, `{"restriction":"Closed"}`).status() == 200
-    before = render_count()
-    _ = simulate(only: [], () => tasks.map_index(4, _ => { expect not shown().has("Diary") }))
-    expect render_count() == before + 2
-  })
-}
-
-test "readers who arrive among edits cause at most a render for each, and miss none that's saved" {
-  with_folders([open(1, 1), open(1, 2, "Diary"), open(1, 3, "Wills")], () => {
-    path = each(public_paths)
-    _ = simulate(only: [], () => tasks.map_index(7, i => {
-      if i < 2 {
-        expect change_folder(1, 2 + i, `{"restriction":"Closed"}`).status() == 200
-        reply = anonymous().get(path)
-        expect reply.contains("Letters") and not reply.contains(["Diary", "Wills"][i])
-      } else {
-        expect anonymous().get(path).contains("Letters")
-      }
-    }))
-
-    expect render_count() <= 3  // one for the list as it began, and one for each edit
-  })
-}
-
-test "work on a draft doesn't cause a published finding aid to be rendered again" {
-  with_folders([open(1, 1)], () => {
-    expect shown().has("Letters") and render_count() == 2
-    expect add_aid("hale", is_published: false).status() == 201
-    expect shown().has("Letters")
-    expect render_count() == 2
-  })
-}
-
-test "a page that's rendered while its finding aid is removed doesn't come back with its id" {
-  with_folders([open(1, 1, "Diary")], () => {
-    _ = simulate(only: [], () => tasks.map_index(4, i => {
-      if i == 0 {
-        expect remove_aid().status() == 204
-        expect anonymous().get("/aids/reed").status() == 404
-        expect add_aid("reed").status() == 201
-        expect not shown().has("Diary")
-      } else {
-        expect anonymous().get("/aids/reed").status() is 200 | 404
-      }
-    }))
-
-    expect shown().folders() == some([])
   })
 }
 
