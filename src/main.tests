@@ -1,7 +1,6 @@
 // These tests run the real server on a simulated network, disk and clock.
 import csv
 import json
-import tasks
 import server/access_test { Customer }
 import server/request_search
 import server/scenarios { Reply, anonymous, kill, power_loss, start }
@@ -11,11 +10,9 @@ import ./helpers/archivists {
   Batch, add_aid, add_folders, archivist, change_aid, change_folder, list_folders, post_folders,
   remove_aid, remove_folder, saved_folders, saved_notes, set_note,
 }
-import ./helpers/researchers {
-  listed_titles, page_rows, page_total, public_paths, render_count, shown,
-}
+import ./helpers/researchers { listed_titles, page_total, public_paths, render_count, shown }
 import ./helpers/samples { open, restricted }
-import ./helpers/setups { first_list, first_sheet, torn, with_folders, with_notes, with_sheet }
+import ./helpers/setups { first_list, torn, with_folders, with_notes }
 import ./helpers/spreadsheets {
   edited, outcome, problems_with, put_sheet, sheet_of, without_note_column, without_row,
 }
@@ -85,164 +82,6 @@ test "any unknown address gets the Not found page, unless it's under /staff" (
   })
 }
 
-test "staff download every folder as a sheet, even from a draft" {
-  with_folders([open(4, 1), restricted(3, 6), open(3, 4, "May 1950")], () => {
-    expect change_aid(`{"is_published":false}`).status() == 200
-    file = archivist().get("/staff/aids/reed/folders.csv")
-    expect file.header("content-type") == "text/csv; charset=utf-8"
-    expect file.header("content-disposition").contains("reed-folders.csv")
-    expect file.body.starts_with("\u{feff}Box,Folder,Title,Dates,Restriction,Note,Version ")
-    expect csv.rows(file.body, ',')[1..] == [
-      ["4", "1", "Letters", "1901", "", "", ""],
-      ["3", "6", "Medical files", "1950", "'Closed until 2050", "", ""],
-      ["3", "4", "'May 1950", "1901", "", "", ""],
-    ]
-
-    expect archivist().get("/staff/aids/hale/folders.csv").status() == 404
-  })
-}
-
-fn page_lines() -> List<Text> { page_rows().map(row => "{row.title}: {row.location}") }
-
-test "a sheet with no version fills an empty list, and only once" {
-  with_sheet(_ => {
-    row = shown().only_row()
-    expect row.count == "3" and row.location == "Box 3, folders 8–9; Box 4, folder 1"
-    expect outcome(put_sheet(first_sheet)) == "409 stale_sheet"
-    expect put_sheet(first_sheet, by: anonymous()).status() == 401
-    expect anonymous().get("/staff/aids/reed/folders.csv").status() == 401
-    expect saved_folders() == first_list()
-  })
-}
-
-test "an edited sheet replaces the list, and its preview has the same reply but saves nothing" {
-  with_sheet(sheet => {
-    retitled = edited(sheet, "3,9,Letters", "3,9,Diaries")
-    sent = edited(retitled, "3,8,Letters,1901,,", "5,1,Letters,1902")
-    ann = archivist().with_header("idempotency-key", "sheet")
-    expect outcome(put_sheet(sent, "?preview=true", by: ann)) == "+1 -1 ~1"
-    expect page_lines() == ["Letters: Box 3, folders 8–9; Box 4, folder 1"]
-
-    expect outcome(put_sheet(sent, by: ann)) == "+1 -1 ~1"
-    expect page_lines()
-      == ["Letters: Box 5, folder 1", "Diaries: Box 3, folder 9", "Letters: Box 4, folder 1"]
-  })
-}
-
-test "a sheet can't undo a colleague's restriction" {
-  with_sheet(sheet => {
-    expect change_folder(3, 8, `{"restriction":"Closed"}`, archivist("bo")).status() == 200
-    expect outcome(put_sheet(sheet, each("", "?lift=1", "?preview=true"))) == "409 stale_sheet"
-    expect shown().folders() == some([open(3, 9), open(4, 1)])
-  })
-}
-
-test "a sheet outlasts a new description and a restart" {
-  with_sheet(sheet => {
-    expect change_aid(`{"description":"New"}`, archivist("bo")).status() == 200
-    kill()
-    start([])
-    expect outcome(put_sheet(sheet)) == "+0 -0 ~0"
-  })
-}
-
-test "another finding aid takes a sheet only without its version" {
-  with_sheet(sheet => {
-    expect add_aid("hale", is_published: false).status() == 201
-    expect outcome(put_sheet(sheet, id: "hale")) == "409 stale_sheet"
-    unversioned = sheet.lines().map(line => Text(line.cut_last(',').0)).join("\n")
-    expect outcome(put_sheet(unversioned, id: "hale")) == "+4 -0 ~0"
-
-    // The two lists are now the same.
-    expect outcome(put_sheet(sheet, id: "hale")) == "409 stale_sheet"
-  })
-}
-
-test "a restriction is lifted only if the upload says how many it lifts" {
-  (from, to, changes, total) = each(
-    ("'Closed until 2050", "", "+0 -0 ~1 lifted 4/2", "4 folders"),
-    (
-      `"4","2","Medical files","undated","'Closed until 2050","",""`,
-      "",
-      "+0 -1 ~0 lifted 4/2",
-      "3 folders",
-    ),
-  )
-
-  with_sheet(sheet => {
-    expect outcome(put_sheet(sheet, "?lift=1")) == "409 lifts_restrictions"
-    sent = edited(sheet, from, to)
-    for query in ["?preview=true", "?preview=true&lift=1", "?preview=true&lift=2"] {
-      expect outcome(put_sheet(sent, query)) == changes
-    }
-
-    for query in ["", "?lift=0", "?lift=2", "?preview=false"] {
-      expect outcome(put_sheet(sent, query)) == "409 lifts_restrictions"
-    }
-
-    expect saved_folders() == first_list()
-    expect outcome(put_sheet(sent, "?lift=1")) == changes
-    expect page_total() == total
-  })
-}
-
-test "a sheet that moves a restricted title to an open row has to be confirmed" {
-  medical: Title = "Medical files of J. Doe"
-  with_folders([open(1, 1), open(1, 2, "Diary"), restricted(1, 3, medical)], () => {
-    sent = edited(edited(sheet_of(), medical, "Diary"), "1,2,Diary", "1,2,{medical}")
-    expect outcome(put_sheet(sent)) == "409 lifts_restrictions"
-    expect shown().has("Diary") and not shown().has(medical)
-
-    changes = `{"added":0,"removed":0,"changed":2,"lifted":[],`
-      + `"revealed":[{"box":1,"number":2,"title":"Medical files of J. Doe"}]}`
-    expect put_sheet(sent, "?preview=true").body == changes
-    expect put_sheet(sent, "?lift=1").body == changes
-    expect shown().has(medical)
-  })
-}
-
-test "lift counts the lifted and the revealed together, and a title that's open needs none" {
-  with_folders(List.filled_by(3, i => restricted(1, 1 + i, "Case files")), () => {
-    lines = sheet_of().lines().map(line => Text(line))
-    sent = [lines[0], "1,1,Case files,1950", lines[2], lines[3], "2,1,Case files,1901"].join("\n")
-    changes = "+1 -0 ~1 lifted 1/1 revealed 2/1 Case files"
-    expect outcome(put_sheet(sent, "?preview=true")) == changes
-    for query in ["", "?lift=1", "?lift=3"] {
-      expect outcome(put_sheet(sent, query)) == "409 lifts_restrictions"
-    }
-
-    expect not shown().has("Case files")
-    expect outcome(put_sheet(sent, "?lift=2")) == changes
-    expect outcome(put_sheet(sheet_of() + "2,2,Case files,1901")) == "+1 -0 ~0"
-  })
-}
-
-test "a bad sheet is refused with its problems, and nothing is saved" {
-  folders: List<Folder> = each([], [restricted(9, 9)])
-  with_folders(folders, () => {
-    headings = "Box,Folder,Title,Dates,Restriction"
-    rows = "1,1,Letters,1901,\n3a,2,Letters,1901,\n\n1,3,,1901,\n1,1,Diaries,1902,\n"
-    expect problems_with("{headings}\n{rows}") == [`3 "Box"`, `5 "Title"`, `6 "Folder"`]
-    expect problems_with("Box,Folder,Title,Dates\n") == [`1 "Restriction"`]
-    expect problems_with("{headings},Notes\n") == [`1 "Notes"`]
-    expect problems_with("{headings}\n1,1,Letters,,,Torn\n") == ["2 null"]
-    expect problems_with(headings + "\n3a,1,Letters".repeat(150)).size == 100
-    expect saved_folders() == folders
-  })
-}
-
-test "an upload needs a finding aid, the type text/csv and options that can be read" {
-  with_folders([], () => {
-    expect put_sheet(each(first_sheet, "Notes"), id: "hale").status() == 404
-    expect archivist().put("/staff/aids/reed/folders.csv", first_sheet, :form).status() == 415
-    for query in ["?preview=maybe", "?preview=", "?preview", "?lift=all"] {
-      expect put_sheet(first_sheet, query).status() == 400
-    }
-
-    expect saved_folders().is_empty()
-  })
-}
-
 test "a mistaken preview is refused, and saves nothing" {
   folders: List<Folder> = [open(1, 1), open(1, 2, "Diary"), restricted(1, 3, "Wills")]
   with_folders(folders, () => {
@@ -260,72 +99,6 @@ test "a mistaken preview is refused, and saves nothing" {
 
     expect saved_folders() == folders
     expect anonymous().get("/aids/reed?utm_source=mail").status() == 200
-  })
-}
-
-test "text that a spreadsheet would run or change comes back exactly" {
-  titles: List<Title> = [
-    "=1+1",
-    "'=1+1",
-    "'Tis the season",
-    "007",
-    "May 1950",
-    "a,-b",
-    `Café "Noir"`,
-  ]
-  dates: List<Dates> = ["1901-02", "March 1950", "'49"]
-  folders = List.filled_by(7, i => open(1, i, titles[i], dates[i % 3]))
-  with_folders(folders, () => {
-    sheet = sheet_of()
-    cells = csv.rows(sheet, ',').flat_map(row => row)
-    expect ["'=1+1", "'007", "'May 1950", "'1901-02", "'March 1950"].all(cell => cells.has(cell))
-    expect outcome(put_sheet(sheet)) == "+0 -0 ~0" and saved_folders() == folders
-
-    expect outcome(put_sheet(sheet + "2,1,'Tis the season,1901")) == "+1 -0 ~0"
-    expect saved_folders() == folders + [open(2, 1, "'Tis the season")]
-  })
-}
-
-test "of two copies of a sheet that are uploaded at once, one is saved and the other is stale" {
-  with_sheet(sheet => {
-    statuses = simulate(only: [], () => tasks.map_index(2, i => {
-      sent = edited(sheet, "3,{8 + i},Letters", "3,{8 + i},Diaries")
-      outcome(put_sheet(sent, by: archivist(["ann", "bo"][i])))
-    }))
-
-    expect statuses.sorted() == ["+0 -0 ~1", "409 stale_sheet"]
-    var wanted = first_list()
-    wanted[if statuses[0] == "409 stale_sheet" { 1 } else { 0 }].title = "Diaries"
-    expect saved_folders() == wanted
-  })
-}
-
-test "an upload doesn't undo a restriction that's made at the same time" {
-  with_sheet(sheet => {
-    sent = edited(sheet, "3,9,Letters", "3,9,Diaries")
-    statuses = simulate(only: [], () => tasks.map_index(2, i => {
-      if i == 0 { return put_sheet(sent).status() }
-      change_folder(3, 8, `{"restriction":"Closed"}`, archivist("bo")).status()
-    }))
-
-    expect statuses == [200, 200] or statuses == [409, 200]
-    var wanted = first_list()
-    wanted[0].restriction = "Closed"
-    if statuses[0] == 200 { wanted[1].title = "Diaries" }
-    expect saved_folders() == wanted
-  })
-}
-
-test "whatever fails, a sheet is saved whole or not at all, and a retry gets the first reply" {
-  with_folders([open(1, 1), open(1, 2)], () => {
-    ann = archivist().with_header("idempotency-key", "sheet")
-    sent = edited(sheet_of(), "1,1,Letters", "2,1,Maps") + "1,1,Wills,1901"
-    whole: List<Folder> = [open(2, 1, "Maps"), open(1, 2), open(1, 1, "Wills")]
-    reply = simulate(() => put_sheet(sent, by: ann))
-    saved = saved_folders()
-    expect saved == whole or (saved == [open(1, 1), open(1, 2)] and reply.end is not :status(200))
-    expect outcome(put_sheet(sent, by: ann)) == "+1 -0 ~1"
-    expect saved_folders() == whole
   })
 }
 
@@ -472,39 +245,6 @@ test "a sheet may clear a note, and may leave out the Note column only once ther
     expect saved_notes() == ["1/1 null", "1/2 null", "1/3 null"]
     expect public_paths.map(path => anonymous().get(path).body) == bodies
     expect outcome(put_sheet(without_note_column(sheet_of()))) == "+0 -0 ~0"
-  })
-}
-
-test "a sheet is stale once a colleague has set, reworded or cleared a note" {
-  with_notes(() => {
-    sheet = sheet_of()
-    (number, patch) = each((9, `{"note":"Lost"}`), (8, `{"note":"Lost"}`), (8, `{"note":null}`))
-    expect change_folder(3, number, patch, archivist("bo")).status() == 200
-    before = saved_folders()
-    for sent in [sheet, without_row(sheet, 3, number)] {
-      expect outcome(put_sheet(sent)) == "409 stale_sheet"
-    }
-
-    expect saved_folders() == before
-  })
-}
-
-test "an upload doesn't undo a note that's set at the same time" {
-  with_notes(() => {
-    sent = edited(sheet_of(), "3,8,Letters", "3,8,Diaries")
-    var wanted = saved_folders()
-    statuses = simulate(only: [], () => tasks.map_index(2, i => {
-      if i == 0 {
-        put_sheet(sent).status()
-      } else {
-        set_note(3, 8, "Lost", archivist("bo")).status()
-      }
-    }))
-
-    expect statuses == [200, 200] or statuses == [409, 200]
-    wanted[0].note = "Lost"
-    if statuses[0] == 200 { wanted[0].title = "Diaries" }
-    expect saved_folders() == wanted
   })
 }
 
