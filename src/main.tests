@@ -1,19 +1,15 @@
 // These tests run the real server on a simulated network, disk and clock.
 import csv
 import json
-import server/access_test { Customer }
-import server/request_search
-import server/scenarios { Reply, anonymous, kill, power_loss, start }
-import server/two_worlds
+import server/scenarios { kill, power_loss, start }
 import ./catalog { Folder, Note, Place }
 import ./helpers/archivists {
-  Batch, add_aid, add_folders, archivist, change_aid, change_folder, list_folders, remove_aid,
-  remove_folder, saved_folders,
+  add_aid, add_folders, change_aid, change_folder, list_folders, remove_aid, remove_folder,
+  saved_folders,
 }
-import ./helpers/researchers { listed_titles, page_total, public_paths, render_count, shown }
-import ./helpers/samples { open, restricted }
-import ./helpers/setups { with_folders, with_notes }
-import ./helpers/spreadsheets { edited, outcome, put_sheet, sheet_of, without_note_column }
+import ./helpers/researchers { listed_titles, page_total, render_count, shown }
+import ./helpers/samples { open }
+import ./helpers/spreadsheets { outcome, put_sheet, sheet_of, without_note_column }
 
 with scenarios
 
@@ -26,208 +22,6 @@ pub fn with_server(scene: fn()) { with_files([], scene) }
 pub fn with_files(files: [(Str, [u8])], scene: fn()) {
   tokens = "STAFF_TOKENS=ann:{token_of("ann")},bo:{token_of("bo")}"
   scenarios.run(main, settings: [tokens], files: files, scene)
-}
-
-test "only staff can add a finding aid" {
-  with_server(() => {
-    for stranger in [anonymous(), archivist("mallory")] {
-      expect stranger.post("/staff/aids", `{"id":"reed","title":"Reed papers"}`).status() == 401
-    }
-  })
-}
-
-fn expect_not_found_page(path: Str) {
-  reply = anonymous().get(path)
-  expect reply.status() == 404 and reply.header("content-type").starts_with("text/html")
-  expect reply.body == anonymous().get("/aids/nope").body
-}
-
-test "a mistyped address gets the Not found page, but staff's get JSON" {
-  with_folders([], () => {
-    for path in ["/aids/reed/", "/aids", "/aids/reed/containers", "/nope"] {
-      expect_not_found_page(path)
-    }
-
-    reply = archivist().get("/staff/nope")
-    expect reply.status() == 404 and reply.text_at("error") == "no_route"
-  })
-}
-
-// An address is made of up to three of these. Some can't be decoded, or can be read in two ways.
-const address_parts: List<Text> = [
-  "aids", "reed", "staff", "staffroom", "Staff", "healthz", "containers.csv", "caf%C3%A9", "a%2Fb",
-  "..", "a;b", "%00", "%ff", "100%",
-]
-
-type AddressPart = Int where 0 <= it < 14
-type Address = List<AddressPart> where 1 <= it.size <= 3
-
-test "any unknown address gets the Not found page, unless it's under /staff" (
-  addresses: List<Address>,
-  ends_in_slash: Bool,
-) {
-  with_folders([], () => {
-    for address in addresses {
-      parts = address.map(at => address_parts[at])
-      path = "/" + parts.join("/") + if ends_in_slash { "/" } else { "" }
-      if parts[0] == "staff" {
-        expect anonymous().get(path).header("content-type").starts_with("application/json")
-      } else if path is not "/healthz" | "/aids/reed" | "/aids/reed/containers.csv" {
-        expect_not_found_page(path)
-        expect_not_found_page("{path}?from=/staff/")
-      }
-    }
-  })
-}
-
-test "a mistaken preview is refused, and saves nothing" {
-  folders: List<Folder> = [open(1, 1), open(1, 2, "Diary"), restricted(1, 3, "Wills")]
-  with_folders(folders, () => {
-    sent = edited(sheet_of(), "1,2,Diary,1901", "")
-    for (by, status) in [(archivist(), 400), (anonymous(), 401)] {
-      for query in ["?preveiw=true", "?Preview=true", "?preview=true&x=1"] {
-        expect put_sheet(sent, query, by: by).status() == status
-      }
-
-      box = "/staff/aids/reed/boxes/1"
-      expect by.delete("{box}/folders/1?preview=true").status() == status
-      expect by.patch("{box}/folders/3?preview=true", `{"restriction":null}`).status() == status
-      expect by.delete("/staff/aids/reed?preview=true").status() == status
-    }
-
-    expect saved_folders() == folders
-    expect anonymous().get("/aids/reed?utm_source=mail").status() == 200
-  })
-}
-
-fn example_path(pattern: Str) -> Text {
-  pattern.replace(":id", "reed").replace(":box", "1").replace(":number", "1")
-}
-
-test "every route but the public ones refuses a stranger" {
-  with_folders([restricted(1, 1)], () => {
-    for_anyone = ["/", "/aids/:id", "/aids/:id/containers.csv", "/healthz"]
-    routes = scenarios.served_routes().filter(((_, path)) => not for_anyone.has(path))
-    expect routes.size == 11
-    for (method, pattern) in routes {
-      path = example_path(pattern)
-      for stranger in [anonymous(), archivist("mallory")] {
-        expect stranger.call(method, path, if method == "GET" { "" } else { "\{}" }).status() == 401
-      }
-    }
-  })
-}
-
-// Sends a route a request that it would accept, but for the query.
-fn call_route(method: Str, pattern: Str, query: Str) -> Reply {
-  path = example_path(pattern) + query
-  match "{method} {pattern}" {
-    "PUT /staff/aids/:id/folders.csv" => put_sheet(sheet_of() + "2,1,Maps", query)
-    "POST /staff/aids" => archivist().post(path, `{"id":"hale","title":"Hale papers"}`)
-    "POST /staff/aids/:id/folders" =>
-      archivist().post(path, json.encode(Batch { folders: [open(2, 1)] }))
-    else => archivist().call(method, path, if method == "PATCH" { `{"title":"Maps"}` } else { "" })
-  }
-}
-
-test "every write refuses an option that it doesn't take, and every read ignores one" (
-  drawn: Text,
-) {
-  with_folders([open(1, 1)], () => {
-    aids = archivist().get("/staff/aids").body
-    for (method, pattern) in scenarios.served_routes() {
-      taken: List<Text> = match "{method} {pattern}" {
-        "PUT /staff/aids/:id/folders.csv" => ["preview", "lift"]
-        "GET /" | "GET /staff/aids" => ["from"]
-        else => []
-      }
-
-      for name in [drawn, "preview", "lift", "from", "id", "Preview", "preview ", "lift[]"] {
-        if taken.has(name) or name.is_empty() { continue }
-        for query in ["?{name.percent_encode()}=true", "?&{name.percent_encode()}"] {
-          reply = call_route(method, pattern, query)
-          if method == "GET" {
-            expect reply.status() == 200
-          } else {
-            expect reply.status() == 400 and reply.text_at("field") == name
-          }
-        }
-      }
-    }
-
-    expect archivist().get("/staff/aids").body == aids and saved_folders() == [open(1, 1)]
-  })
-}
-
-// These run in two worlds, of which only one has the secret. A researcher then tries every route,
-// and the test fails if they're sent anything different.
-test "a researcher can't tell that a restricted folder was added" {
-  two_worlds.run(with_server, worlds => {
-    _ = add_aid("reed")
-    _ = add_folders([open(1, 1), open(1, 2)])
-    _ = worlds.secretly(owner: archivist(), outsiders: [anonymous()], () => {
-      add_folders([restricted(7, 1)], Place { box: 1, number: 2 })
-    })
-
-    worlds.also_get(public_paths)
-  })
-}
-
-test "a researcher who saw a folder can't tell whether it was then restricted or removed" {
-  two_worlds.run(with_server, worlds => {
-    _ = add_aid("reed")
-    _ = add_folders([open(1, 1), open(1, 2, "Diary"), open(1, 3)])
-    expect shown().has("Diary")
-    _ = worlds.secretly_either(
-      owner: archivist(),
-      outsiders: [anonymous()],
-      () => change_folder(1, 2, `{"restriction":"Closed"}`),
-      () => remove_folder(1, 2),
-    )
-
-    worlds.also_get(public_paths)
-  })
-}
-
-test "a researcher can't tell that a note was set, reworded or cleared" {
-  (set, clear) = (`{"note":"Lost"}`, `{"note":null}`)
-  (box, number, patch) = each((3, 9, set), (3, 8, set), (4, 2, set), (3, 8, clear), (4, 2, clear))
-  two_worlds.run(with_notes, worlds => {
-    expect shown().has("Letters")
-    _ = worlds.secretly(owner: archivist(), outsiders: [anonymous()], () => {
-      change_folder(box, number, patch)
-    })
-
-    worlds.also_get(public_paths)
-  })
-}
-
-test "a researcher can't tell that there's a draft" {
-  two_worlds.run(with_server, worlds => {
-    _ = worlds.secretly(owner: archivist(), outsiders: [anonymous()], () => {
-      add_aid("reed", is_published: false)
-    })
-
-    worlds.also_get(public_paths)
-  })
-}
-
-fn set_up_collection(name: Str) -> Customer {
-  _ = add_aid(name)
-  _ = add_folders([open(1, 1), restricted(1, 2), open(1, 3)], id: name)
-  _ = change_folder(1, 3, `{"title":"Maps","note":"Torn"}`, id: name)
-
-  // This list is left empty, so that the search can send its sheet again.
-  _ = add_aid("{name}-2")
-  _ = put_sheet("Box,Folder,Title,Dates,Restriction\n1,1,Wills", id: "{name}-2")
-  _ = remove_folder(1, 1, "{name}-2")
-  Customer { people: [archivist("ann"), archivist("bo")] }
-}
-
-// This sends thousands of generated requests, and fails if one breaks a rule in state.stet, causes
-// a panic or gets a 500.
-test "no sequence of requests breaks a rule" (seed: request_search.Seed) {
-  request_search.run(with_server, seed, set_up_collection)
 }
 
 // The rest of this file follows two finding aids through drawn edits and restarts, beside a model

@@ -79,3 +79,8 @@ pub fn saved_notes(id: Str = "reed") -> List<Text> {
     "{list.int_at("folders.{i}.box")}/{list.int_at("folders.{i}.number")} {note else "null"}"
   })
 }
+
+// The path of a route, for "reed" and its box 1, folder 1.
+pub fn example_path(pattern: Str) -> Text {
+  pattern.replace(":id", "reed").replace(":box", "1").replace(":number", "1")
+}
