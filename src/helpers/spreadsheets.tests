@@ -1,7 +1,7 @@
 // Downloads a sheet, edits it as an archivist would, and sends it back. Each request is from Ann
 // and about the finding aid "reed", unless it's given another `by` or `id`.
 import csv
-import json
+import json { Json }
 import server/scenarios { Reply, TestClient }
 import ../catalog { Place }
 import ./archivists { archivist }
@@ -42,17 +42,28 @@ pub fn put_sheet(
     .call_with_bytes("PUT", "/staff/aids/{id}/folders.csv{query}", text)
 }
 
-data ShownTitle is json.Json { box: Int, number: Int, title: Text }
+// The reply to an accepted upload, or to a preview.
+pub data UploadReply is Json {
+  added: Int,
+  removed: Int,
+  changed: Int,
+  lifted: List<Place>,
+  revealed: List<RevealedRow>,
+}
 
-// What an accepted upload or preview says, as in "+1 -1 ~0 lifted 4/2 revealed 5/1 Wills".
+pub data RevealedRow { box: Int, number: Int, title: Text }
+
+// As in "+1 -1 ~0 lifted 4/2 revealed 5/1 Wills".
+pub fn UploadReply.summary(self) -> Text {
+  "+{@added} -{@removed} ~{@changed}"
+    + @lifted.map(place => " lifted {place.box}/{place.number}").join("")
+    + @revealed.map(row => " revealed {row.box}/{row.number} {row.title}").join("")
+}
+
+// The reply's summary, or else its refusal, as in "409 stale_sheet".
 pub fn outcome(reply: Reply) -> Text {
   if reply.status() != 200 { return "{reply.status()} {reply.text_at("error")}" }
-  counts = "+{reply.int_at("added")} -{reply.int_at("removed")} ~{reply.int_at("changed")}"
-  lifted = json.decode<List<Place>>(reply.json_at("lifted"))
-  revealed = json.decode<List<ShownTitle>>(reply.json_at("revealed"))
-  counts
-    + lifted.map(place => " lifted {place.box}/{place.number}").join("")
-    + revealed.map(row => " revealed {row.box}/{row.number} {row.title}").join("")
+  json.decode<UploadReply>(reply.body).summary()
 }
 
 // The row and the column of each problem in a sheet that's refused, as in `3 "Box"`.

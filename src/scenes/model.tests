@@ -1,34 +1,29 @@
 // Follows two finding aids through drawn edits and restarts, beside a model that keeps each as a
 // plain list.
-import csv
 import json
 import server/scenarios { kill, power_loss, start }
-import ../catalog { Folder, Note, Place }
+import ../catalog { Folder, Place }
 import ../helpers/archivists {
   add_aid, add_folders, change_aid, change_folder, list_folders, remove_aid, remove_folder,
   saved_folders,
 }
+import ../helpers/model_lists {
+  Change, Entries, Entry, Pick, apply, find, has_repeat, new_folders, picked,
+}
+import ../helpers/model_sheets { ModelSheet, SheetEdit, SheetEdits }
 import ../helpers/researchers { listed_titles, page_total, render_count, shown }
 import ../helpers/samples { open }
-import ../helpers/spreadsheets { outcome, put_sheet, sheet_of, without_note_column }
+import ../helpers/spreadsheets { outcome, put_sheet }
 import ../main { with_server }
 
 with scenarios
 
-// One id begins with the other, so their rows are neighbors.
-const drawn_ids: List<Text> = ["reed", "reed-2"]
-
-data Model { exists: Bool = false, is_published: Bool = false, folders: List<Folder> = [] }
-
-// A sheet that an archivist has downloaded, with the finding aid and the list that it came from.
-data Download { id: Text, heading_row: Text, folders: List<Folder> }
-
-// Chooses one of a list's folders, whatever the list's size.
-type Pick = Int where 0 <= it < 12
-
-// A folder to add, which gets the first free number in its box.
-data Entry { is_in_box_2: Bool, is_maps: Bool, is_later: Bool, is_restricted: Bool, has_note: Bool }
-type Entries = List<Entry> where it.size <= 5
+data ModelAid {
+  id: Text,
+  exists: Bool = false,
+  is_published: Bool = false,
+  folders: List<Folder> = [],
+}
 
 type Action =
   | append(Entries)
@@ -41,15 +36,6 @@ type Action =
   | remove_or_add_aid
   | restart(loses_power: Bool)
 
-type Change =
-  | retitle
-  | redate
-  | restrict_or_lift
-  | reword_note
-  | clear_note
-  | move_to_box_3
-  | renumber(Pick)
-
 // An archivist uploads a new download, or else one of the earlier ones, from either finding aid.
 data Upload {
   earlier: Pick?,
@@ -59,222 +45,33 @@ data Upload {
   lacks_note_column: Bool = false,
 }
 
-type SheetEdit = add_rows(Entries) | change_row(Pick, Change) | delete_row(Pick) | reverse_rows
-type SheetEdits = List<SheetEdit> where it.size <= 3
-
 data Turn { is_on_second: Bool, action: Action }
 type Turns = List<Turn> where it.size <= 20
 
-fn Model.find(self, place: Place) -> Int? {
-  @folders.find_where(folder => folder.box == place.box and folder.number == place.number)
-}
-
-fn Model.place_of(self, pick: Pick) -> Place {
-  if @folders.is_empty() { return Place { box: 1, number: 1 } }
-  folder = @folders[pick % @folders.size]
-  Place { box: folder.box, number: folder.number }
-}
-
-fn Model.new_folders(self, entries: [Entry]) -> List<Folder> {
-  var all = copy self
-  for entry in entries {
-    var place = Place { box: if entry.is_in_box_2 { 2 } else { 1 }, number: 1 }
-    while all.find(place) is not none { place.number += 1 }
-    all.folders.push(Folder {
-      box: place.box,
-      number: place.number,
-      title: if entry.is_maps { "Maps" } else { "Letters" },
-      dates: if entry.is_later { "1902" } else { "1901" },
-      restriction: if entry.is_restricted { "Closed" } else { none },
-      note: if entry.has_note { Note("Came as {place.box}/{place.number}") } else { none },
-    })
-  }
-
-  copy all.folders[@folders.size..]
-}
-
-// Takes `folders` as its list, unless one is there twice. Returns whether it did.
-fn Model.accept(edit self, take folders: List<Folder>) -> Bool {
-  if Set.of(folders.map(folder => (folder.box, folder.number))).size < folders.size { return false }
-  @folders = folders
-  true
-}
-
-// Each of these makes an edit on both the server and the model, and checks the server's status.
-fn Model.add(edit self, id: Str, new: [Folder], before: Place?) {
-  status = add_folders(copy new, before, id: id).status()
-  found = if before is some(place) { @find(place) } else { @folders.size }
-  expect status == match found {
-    _ if not @exists => 404
-    none => 400
-    some(at) => if @accept(@folders[..at] + new + @folders[at..]) { 201 } else { 409 }
-  }
-}
-
-fn Model.change(edit self, id: Str, place: Place, change: Change) {
-  at = @find(place) else {
-    expect change_folder(place.box, place.number, `{"title":"Maps"}`, id: id).status() == 404
-    return
-  }
-
-  var folders = copy @folders
-  patch = apply(change, edit folders[at])
-  expect change_folder(place.box, place.number, patch, id: id).status()
-    == if @accept(folders) { 200 } else { 409 }
-}
-
-// Changes the folder, and returns a patch that would do the same.
-fn apply(change: Change, edit folder: Folder) -> Text {
-  match change {
-    :retitle => {
-      folder.title = if folder.title == "Maps" { "Letters" } else { "Maps" }
-      json.object().put("title", folder.title).finish()
-    }
-    :redate => {
-      folder.dates = if folder.dates == "1901" { "1902" } else { "1901" }
-      json.object().put("dates", folder.dates).finish()
-    }
-    :restrict_or_lift => {
-      folder.restriction = if folder.restriction is none { "Closed" } else { none }
-      if folder.restriction is none { `{"restriction":null}` } else { `{"restriction":"Closed"}` }
-    }
-    :reword_note => {
-      note: Note = if folder.note == "Torn" { "Lost" } else { "Torn" }
-      folder.note = note
-      json.object().put("note", note).finish()
-    }
-    :clear_note => {
-      folder.note = none
-      `{"note":null}`
-    }
-    :move_to_box_3 => {
-      folder.box = 3
-      `{"box":3}`
-    }
-    :renumber(number) => {
-      folder.number = number
-      json.object().put("number", number).finish()
-    }
-  }
-}
-
-fn Model.remove(edit self, id: Str, place: Place) {
-  expect remove_folder(place.box, place.number, id).status()
-    == if @find(place) is none { 404 } else { 204 }
-  if @find(place) is some(at) { _ = @folders.remove(at) }
-}
-
-fn Model.edit_as_sheet(edit self, step: SheetEdit) {
-  match step {
-    :add_rows(entries) => @folders = @new_folders(entries) + @folders
-    :change_row(pick, change) => if @find(@place_of(pick)) is some(at) {
-      _ = apply(change, edit @folders[at])
-    }
-    :delete_row(pick) => if @find(@place_of(pick)) is some(at) { _ = @folders.remove(at) }
-    :reverse_rows => @folders.reverse()
-  }
-}
-
-// The counts and the two lists that a sheet's reply should have, as `outcome` writes them.
-fn Model.changes_to(self, sheet: Model) -> Text {
-  var removed = 0, changed = 0, lifted = ""
-  for folder in @folders {
-    at = sheet.find(Place { box: folder.box, number: folder.number })
-    kept = at.map(index => sheet.folders[index])
-    if kept is none { removed += 1 } else if kept != folder { changed += 1 }
-    if folder.restriction is not none and kept?.restriction is none {
-      lifted.add(" lifted {folder.box}/{folder.number}")
-    }
-  }
-
-  var revealed = ""
-  for row in sheet.folders {
-    namesakes = @folders.filter(folder => folder.title == row.title)
-    was_hidden =
-      not namesakes.is_empty() and namesakes.all(folder => folder.restriction is not none)
-    is_lifted = lifted.words().has("{row.box}/{row.number}")
-    if row.restriction is none and was_hidden and not is_lifted {
-      revealed.add(" revealed {row.box}/{row.number} {row.title}")
-    }
-  }
-
-  "+{sheet.folders.size - @folders.size + removed} -{removed} ~{changed}{lifted}{revealed}"
-}
-
-// None of the model's text needs a quote, and only a note with digits needs a mark.
-fn row_of(folder: Folder) -> Text {
-  note = folder.note else ""
-  mark = if note.bytes.any(byte => byte.is_digit()) { "'" } else { "" }
-  "{folder.box},{folder.number},{folder.title},{folder.dates},{folder.restriction else ""},{mark}{note}"
-}
-
-fn Model.upload(edit self, id: Str, upload: Upload, downloads: [Download]) {
-  from = if upload.earlier is some(pick) {
-    downloads[pick % downloads.size]
-  } else {
-    downloads.last_where(download => download.id == id) else panic("never downloaded")
-  }
-
-  var sheet = Model { folders: from.folders }
-  for step in upload.edits { sheet.edit_as_sheet(step) }
-  var text = from.heading_row + sheet.folders.map(folder => "\n{row_of(folder)},").join("")
-  if upload.lacks_note_column {
-    text = without_note_column(text)
-    for edit row in sheet.folders { row.note = none }
-  }
-
-  changes = @changes_to(sheet)
-  lift = changes.count("/") + if upload.miscounts_lift { 1 } else { 0 }
-  var saved = copy self
-  wanted = if not @exists {
-    "404 not_found"
-  } else if not saved.accept(sheet.folders) {
-    "400 bad_sheet"
-  } else if from.id != id or from.folders != @folders {
-    "409 stale_sheet"
-  } else if upload.lacks_note_column and @folders.any(folder => folder.note is not none) {
-    "409 stale_sheet"
-  } else if upload.miscounts_lift and not upload.is_preview {
-    "409 lifts_restrictions"
-  } else {
-    if not upload.is_preview { self = saved }
-    changes
-  }
-
-  expect outcome(put_sheet(text, "?lift={lift}&preview={upload.is_preview}", id)) == wanted
-}
-
-// Downloads the sheet, which has to have the model's folders.
-fn Model.download(self, id: Str) -> Download {
-  sheet = sheet_of(id)
-  expect csv.rows(sheet, ',')[1..].map(row => row.join(","))
-    == @folders.map(folder => row_of(folder) + ",")
-
-  Download { id, heading_row: sheet.lines()[0], folders: @folders }
-}
-
-fn Model.act(edit self, id: Str, action: Action, downloads: [Download]) {
+// This and the methods that it calls each make an edit on both the server and the model, and check
+// the server's reply.
+fn ModelAid.act(edit self, action: Action, downloads: [ModelSheet]) {
   match action {
-    :append(entries) => @add(id, @new_folders(entries), none)
-    :put_ahead(entries, pick) => @add(id, @new_folders(entries), @place_of(pick))
+    :append(entries) => @add(new_folders(@folders, entries), none)
+    :put_ahead(entries, pick) => @add(new_folders(@folders, entries), picked(@folders, pick))
     :put_ahead_with_repeat(entries, pick, repeated) => {
-      Place { box, number } = @place_of(repeated)
-      @add(id, @new_folders(entries) + [open(box, number, "Wills")], @place_of(pick))
+      Place { box, number } = picked(@folders, repeated)
+      @add(new_folders(@folders, entries) + [open(box, number, "Wills")], picked(@folders, pick))
     }
-    :change(pick, change) => @change(id, @place_of(pick), change)
-    :remove(pick) => @remove(id, @place_of(pick))
-    :upload(upload) => @upload(id, upload, downloads)
+    :change(pick, change) => @change(picked(@folders, pick), change)
+    :remove(pick) => @remove(picked(@folders, pick))
+    :upload(upload) => @upload(upload, downloads)
     :publish_or_withdraw => {
       patch = json.object().put("is_published", not @is_published).finish()
-      expect change_aid(patch, id: id).status() == if @exists { 200 } else { 404 }
+      expect change_aid(patch, id: @id).status() == if @exists { 200 } else { 404 }
       @is_published = @exists and not @is_published
     }
     :remove_or_add_aid => if @exists {
-      expect remove_aid(id: id).status() == 204
-      self = Model {}
+      expect remove_aid(id: @id).status() == 204
+      self = ModelAid { id: @id }
     } else {
-      expect add_aid(id, id).status() == 201
-      self = Model { exists: true, is_published: true }
+      expect add_aid(@id, title: @id).status() == 201
+      self = ModelAid { id: @id, exists: true, is_published: true }
     }
     :restart(loses_power) => {
       if loses_power { power_loss() } else { kill() }
@@ -283,21 +80,86 @@ fn Model.act(edit self, id: Str, action: Action, downloads: [Download]) {
   }
 }
 
-// Compares all that staff and the public are shown of one finding aid with the model.
-fn Model.check(self, id: Str) {
-  if @exists {
-    expect saved_folders(id) == @folders
-  } else {
-    expect list_folders(id).status() == 404
+fn ModelAid.add(edit self, new: [Folder], before: Place?) {
+  status = add_folders(copy new, before, id: @id).status()
+  found = if before is some(place) { find(@folders, place) } else { @folders.size }
+  expect status == match found {
+    _ if not @exists => 404
+    none => 400
+    some(at) => if @accept(@folders[..at] + new + @folders[at..]) { 201 } else { 409 }
+  }
+}
+
+fn ModelAid.change(edit self, place: Place, change: Change) {
+  at = find(@folders, place) else {
+    expect change_folder(place.box, place.number, `{"title":"Maps"}`, id: @id).status() == 404
+    return
   }
 
-  expect listed_titles().has(id) == @is_published
+  var folders = copy @folders
+  patch = apply(change, edit folders[at])
+  status = change_folder(place.box, place.number, patch, id: @id).status()
+  expect status == if @accept(folders) { 200 } else { 409 }
+}
+
+fn ModelAid.remove(edit self, place: Place) {
+  found = find(@folders, place)
+  status = remove_folder(place.box, place.number, @id).status()
+  expect status == if found is none { 404 } else { 204 }
+  if found is some(at) { _ = @folders.remove(at) }
+}
+
+fn ModelAid.upload(edit self, upload: Upload, downloads: [ModelSheet]) {
+  var sheet = copy if upload.earlier is some(pick) {
+    downloads[pick % downloads.size]
+  } else {
+    downloads.last_where(download => download.id == @id) else panic("never downloaded")
+  }
+
+  for step in upload.edits { sheet.make(step) }
+  if upload.lacks_note_column { sheet.delete_note_column() }
+
+  changes = sheet.changes_to(@folders)
+  wanted = if not @exists {
+    "404 not_found"
+  } else if has_repeat(sheet.rows) {
+    "400 bad_sheet"
+  } else if sheet.is_stale_for(@id, @folders) {
+    "409 stale_sheet"
+  } else if upload.miscounts_lift and not upload.is_preview {
+    "409 lifts_restrictions"
+  } else {
+    if not upload.is_preview { @folders = sheet.rows }
+    changes.summary()
+  }
+
+  lift = changes.lifted.size + changes.revealed.size + if upload.miscounts_lift { 1 } else { 0 }
+  query = "?lift={lift}&preview={upload.is_preview}"
+  expect outcome(put_sheet(sheet.as_csv(), query, @id)) == wanted
+}
+
+// Takes `folders` as its list, unless one is there twice. Returns whether it did.
+fn ModelAid.accept(edit self, take folders: List<Folder>) -> Bool {
+  if has_repeat(folders) { return false }
+  @folders = folders
+  true
+}
+
+// Compares all that staff and the public are shown of the finding aid with the model.
+fn ModelAid.check(self) {
+  if @exists {
+    expect saved_folders(@id) == @folders
+  } else {
+    expect list_folders(@id).status() == 404
+  }
+
+  expect listed_titles().has(@id) == @is_published
   wanted = @folders
     .filter(folder => folder.restriction is none)
     .map(folder => Folder { ..folder, note: none })
-  expect shown(id).folders() == if @is_published { some(wanted) } else { none }
+  expect shown(@id).folders() == if @is_published { some(wanted) } else { none }
   if @is_published {
-    expect page_total(id) == wanted.size.with_noun("folder", "folders")
+    expect page_total(@id) == wanted.size.with_noun("folder", "folders")
   }
 }
 
@@ -306,25 +168,29 @@ fn Model.check(self, id: Str) {
 // changes are rendered again.
 fn play(turns: [Turn]) {
   with_server(() => {
-    var models = [Model {}, Model {}], downloads = List<Download>()
-    for at, id in drawn_ids {
-      models[at].act(id, :remove_or_add_aid, [])
-      models[at].add(id, List.filled_by(4, i => open(1, i + 1)), none)
-      models[at].change(id, Place { box: 1, number: 3 }, :reword_note)
-      models[at].check(id)
-      downloads.push(models[at].download(id))
+    // One id begins with the other, so their rows are neighbors in the store.
+    var aids = [ModelAid { id: "reed" }, ModelAid { id: "reed-2" }], downloads = List<ModelSheet>()
+    for edit aid in aids {
+      aid.act(:remove_or_add_aid, [])
+      aid.add(List.filled_by(4, i => open(1, i + 1)), none)
+      aid.change(Place { box: 1, number: 3 }, :reword_note)
+      aid.check()
+      downloads.push(ModelSheet.download(aid.id, aid.folders))
     }
 
     for turn in turns {
-      chosen = if turn.is_on_second { 1 } else { 0 }
-      was = copy models
-      models[chosen].act(drawn_ids[chosen], turn.action, downloads)
-      if models[chosen].exists { downloads.push(models[chosen].download(drawn_ids[chosen])) }
-      for at, id in drawn_ids {
+      was = copy aids
+      edit chosen = aids[if turn.is_on_second { 1 } else { 0 }]
+      chosen.act(turn.action, downloads)
+      if chosen.exists {
+        downloads.push(ModelSheet.download(chosen.id, chosen.folders))
+      }
+
+      for at, aid in aids {
         before = render_count()
-        models[at].check(id)
-        is_stale = models[at] != was[at] or turn.action is :restart(_)
-        expect render_count() - before == if is_stale and models[at].is_published { 2 } else { 0 }
+        aid.check()
+        is_outdated = aid != was[at] or turn.action is :restart(_)
+        expect render_count() - before == if is_outdated and aid.is_published { 2 } else { 0 }
       }
     }
   })
