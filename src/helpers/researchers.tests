@@ -23,7 +23,7 @@ pub fn page_total(id: Str = "reed") -> Text {
 }
 
 // A finding aid's page and download. `rows` is none if it isn't published.
-pub type BothForms { page: Text, download: Text, rows: List<Row>? }
+pub type BothForms { page: Text, download: Text, pub readonly rows: List<Row>? }
 
 // Fetches both forms, and expects them to agree with each other and with the front page. So it
 // doesn't suit a run that the download has to split, or a list that's being edited.

@@ -2,6 +2,7 @@
 import server/scenarios { anonymous }
 import ../helpers/archivists { archivist }
 import ../helpers/setups { with_folders }
+import ../main { with_server }
 
 with scenarios
 
@@ -19,6 +20,21 @@ test "a mistyped address gets the Not found page, but staff's get JSON" {
 
     reply = archivist().get("/staff/nope")
     expect reply.status() == 404 and reply.text_at("error") == "no_route"
+  })
+}
+
+test "a HEAD gets the Not found page's headers, but a write or too long a path gets JSON" {
+  with_server(() => {
+    head = anonymous().call("HEAD", "/nope", "")
+    expect head.status() == 404 and head.header("content-type").starts_with("text/html")
+    expect head.body == ""
+
+    (post, too_long) = (anonymous().post("/nope", ""), anonymous().get("/" + "a".repeat(5_000)))
+    expect post.status() == 404 and post.text_at("error") == "no_route"
+    expect too_long.status() == 414
+    for reply in [post, too_long] {
+      expect reply.header("content-type").starts_with("application/json")
+    }
   })
 }
 

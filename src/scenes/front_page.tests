@@ -45,6 +45,17 @@ test "a name is listed where a researcher would look for it, however it's writte
   })
 }
 
+test "the front page begins empty, and files a leading The and each digit as they're written" {
+  with_server(() => {
+    expect anonymous().get("/").body.contains("There are none here yet.")
+    for id, title in ["Ward 2", "The Abbey papers", "Ward 10", "Baker papers"] {
+      expect add_aid("{id}", title).status() == 201
+    }
+
+    expect listed_titles() == ["Baker papers", "The Abbey papers", "Ward 10", "Ward 2"]
+  })
+}
+
 test "long lists of finding aids go on to another page" {
   with_server(() => {
     for i in 0..=200 {

@@ -1,11 +1,12 @@
 // An upload has to confirm the restrictions that it lifts, and the titles that it reveals.
 import server/scenarios
-import ../catalog { Title }
-import ../helpers/archivists { saved_folders }
+import ../catalog { Folder, Title }
+import ../helpers/archivists { add_aid, add_folders, archivist, change_aid, saved_folders }
 import ../helpers/researchers { page_total, shown }
 import ../helpers/samples { open, restricted }
 import ../helpers/setups { first_list, with_folders, with_sheet }
 import ../helpers/spreadsheets { edited, outcome, put_sheet, sheet_of }
+import ../main { with_server }
 
 with scenarios
 
@@ -65,5 +66,39 @@ test "lift counts the lifted and the revealed together, and a title that's open 
     expect not shown().has("Case files")
     expect outcome(put_sheet(sent, "?lift=2")) == changes
     expect outcome(put_sheet(sheet_of() + "2,2,Case files,1901")) == "+1 -0 ~0"
+  })
+}
+
+test "a title that a draft reveals has to be confirmed too" {
+  with_server(() => {
+    expect add_aid("doe").status() == 201
+    expect add_folders([Folder { ..open(1, 1, "Wills"), restriction: "Closed" }], id: "doe")
+        .status()
+      == 201
+    expect page_total("doe") == "0 folders" and shown("doe").folders() == some([])
+
+    expect change_aid(`{"is_published":false}`, id: "doe").status() == 200
+    sent = sheet_of("doe") + "1,2,Wills,1901"
+    expect put_sheet(sent, "?preview=true", "doe").body
+      == `{"added":1,"removed":0,"changed":0,"lifted":[],`
+        + `"revealed":[{"box":1,"number":2,"title":"Wills"}]}`
+    expect outcome(put_sheet(sent, id: "doe")) == "409 lifts_restrictions"
+    expect outcome(put_sheet(sent, "?lift=1", "doe")) == "+1 -0 ~0 revealed 1/2 Wills"
+  })
+}
+
+test "an upload whose reply is too long to keep is still done only once" {
+  title = Title("x".repeat(500))
+  with_server(() => {
+    expect add_aid("long").status() == 201
+    expect add_folders([Folder { ..open(1, 1, title), restriction: "Closed" }], id: "long").status()
+      == 201
+
+    sent = sheet_of("long") + List.filled_by(3_000, i => "2,{i + 1},{title},1901\n").join("")
+    ann = archivist().with_header("idempotency-key", "sheet")
+    first = put_sheet(sent, "?lift=3000", "long", ann)
+    expect first.status() == 200 and first.int_at("revealed.size") == 3_000
+    expect outcome(put_sheet(sent, "?lift=3000", "long", ann)) == "409 already_done"
+    expect saved_folders("long").size == 3_001
   })
 }

@@ -6,6 +6,7 @@ import ../helpers/archivists { Batch, archivist, example_path, saved_folders }
 import ../helpers/samples { open, restricted }
 import ../helpers/setups { with_folders }
 import ../helpers/spreadsheets { edited, put_sheet, sheet_of }
+import ../main { with_server }
 
 with scenarios
 
@@ -26,6 +27,13 @@ test "a mistaken preview is refused, and saves nothing" {
 
     expect saved_folders() == folders
     expect anonymous().get("/aids/reed?utm_source=mail").status() == 200
+  })
+}
+
+test "the first unknown option is refused before the finding aid or the body is looked at" {
+  with_server(() => {
+    reply = archivist().patch("/staff/aids/nope?b=1&a=2", `{`)
+    expect reply.status() == 400 and reply.text_at("field") == "b"
   })
 }
 

@@ -3,7 +3,7 @@ import csv
 import json
 import server/scenarios { anonymous }
 import ../catalog { Folder }
-import ../helpers/archivists { add_folders, archivist, change_folder }
+import ../helpers/archivists { add_aid, add_folders, archivist, change_folder }
 import ../helpers/reading { Row }
 import ../helpers/researchers { download_rows, page_rows, page_total, public_paths, shown }
 import ../helpers/samples { open, restricted }
@@ -62,6 +62,15 @@ test "what staff write isn't taken for markup" {
     _ = add_folders([odd, open(1, 2, "<b>"), Folder { ..odd, number: 3, title: "Maps" }])
     body = anonymous().get("/aids/reed").body
     expect not body.contains("<b>") and body.count("&lt;b&gt;") == 6
+  })
+}
+
+test "titles that only look the same aren't folded, and are shown as they were sent" {
+  folders: List<Folder> = [open(1, 1, "Caf\u{e9}"), open(1, 2, "Cafe\u{301}")]
+  with_server(() => {
+    expect add_aid("cafe").status() == 201 and add_folders(copy folders, id: "cafe").status() == 201
+    both = shown("cafe")
+    expect both.rows?.size == 2 and both.folders() == folders
   })
 }
 

@@ -1,12 +1,25 @@
 // Starting on data that an earlier run, or an earlier build, has saved.
-import server/scenarios { kill, start }
+import server/scenarios { kill, run_command, send_sigterm, start }
 import ../catalog { Dates, Folder, Title }
 import ../helpers/archivists { saved_folders, saved_notes, set_note }
-import ../helpers/setups { first_list, torn }
+import ../helpers/researchers { listed_titles }
+import ../helpers/samples { open }
+import ../helpers/setups { first_list, torn, with_folders }
 import ../helpers/spreadsheets { outcome, put_sheet }
 import ../main { with_files }
 
 with scenarios
+
+test "with DATA_THERE, the server starts on the folder that it last used, and on no missing one" {
+  with_folders([open(1, 1)], () => {
+    send_sigterm()
+    refused = run_command("DATA_THERE=1 DATA=mistyped")
+    expect refused.exit_code != 0 and refused.stderr.contains("DATA_THERE")
+
+    start(["DATA_THERE=1"])
+    expect listed_titles() == ["Reed papers"] and saved_folders() == [open(1, 1)]
+  })
+}
 
 // The last build that had no notes saved this, once "reed" had the folders of `first_list`. Only
 // the zeros at the end of its journal were cut off.

@@ -2,11 +2,11 @@
 import tasks
 import server/scenarios { kill, start }
 import ../helpers/archivists {
-  add_aid, archivist, change_aid, change_folder, saved_folders, set_note,
+  add_aid, add_folders, archivist, change_aid, change_folder, remove_aid, saved_folders, set_note,
 }
 import ../helpers/researchers { shown }
 import ../helpers/samples { open }
-import ../helpers/setups { first_list, with_notes, with_sheet }
+import ../helpers/setups { first_list, with_folders, with_notes, with_sheet }
 import ../helpers/spreadsheets { edited, outcome, put_sheet, sheet_of, without_row }
 
 with scenarios
@@ -38,6 +38,18 @@ test "a sheet outlasts a new description and a restart" {
     expect change_aid(`{"description":"New"}`, archivist("bo")).status() == 200
     kill()
     start([])
+    expect outcome(put_sheet(sheet)) == "+0 -0 ~0"
+  })
+}
+
+test "a stale sheet is good again once its finding aid is added again with the same list" {
+  with_folders([open(1, 1)], () => {
+    sheet = sheet_of()
+    expect change_folder(1, 1, `{"dates":"1902"}`).status() == 200
+    expect outcome(put_sheet(sheet)) == "409 stale_sheet"
+
+    expect remove_aid().status() == 204 and add_aid("reed").status() == 201
+    expect add_folders([open(1, 1)]).status() == 201
     expect outcome(put_sheet(sheet)) == "+0 -0 ~0"
   })
 }
