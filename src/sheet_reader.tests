@@ -75,6 +75,25 @@ test "each cell has a folder's limits" {
   expect problems_in(headings + "{number},{number},Letters") == ["2 Box", "2 Folder"]
 }
 
+fn messages_in(text: Str) -> List<Text> {
+  :bad(problems) = read(text) else panic("the sheet has no problems")
+  problems.map(problem => problem.message)
+}
+
+test "a problem's message says what's allowed" {
+  expect messages_in("Shelf," + headings)
+    == ["a heading must be Box, Folder, Title, Dates, Restriction or Note"]
+  expect messages_in("Note," + headings + "a\tb,x,x,,a\tb,a\tb\n,1,2,A\n,1,2,A") == [
+    "must be a whole number from 0 to 999,999",
+    "must be a whole number from 0 to 999,999",
+    "must be one line of 1 to 500 bytes",
+    "must be one line of up to 100 bytes",
+    "must be one line of up to 500 bytes",
+    "must be one line of up to 200 bytes",
+    "box 1, folder 2 is already in row 3",
+  ]
+}
+
 test "a folder that's listed again is a problem in each later row, whatever else is wrong" {
   expect problems_in(headings + "1,1,\n2,1,A\n1,01,A\n1,1,")
     == ["2 Title", "4 Folder", "5 Folder", "5 Title"]

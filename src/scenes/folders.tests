@@ -111,6 +111,15 @@ test "a folder has the same limits whether it's added or changed" {
   })
 }
 
+test "a line that's refused is told its limit" {
+  with_folders([open(1, 1)], () => {
+    for (field, limit) in [("title", 500), ("dates", 100), ("restriction", 500), ("note", 200)] {
+      message = change_folder(1, 1, json.object().put(field, "").finish()).text_at("message")
+      expect message.ends_with("must be one line of 1 to {limit} bytes, with no outer spaces")
+    }
+  })
+}
+
 test "when two archivists add the same folder at once, one batch is saved, and whole" {
   with_folders([], () => {
     batches: List<List<Folder>> = [[open(1, 1), open(1, 2)], [open(2, 1), open(1, 2)]]

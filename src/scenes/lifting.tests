@@ -63,6 +63,8 @@ test "lift counts the lifted and the revealed together, and a title that's open 
       expect outcome(put_sheet(sent, query)) == "409 lifts_restrictions"
     }
 
+    expect put_sheet(sent).text_at("message")
+      == "the sheet lifts 1 restrictions and reveals 1 titles, and ?lift= has to confirm the total"
     expect not shown().has("Case files")
     expect outcome(put_sheet(sent, "?lift=2")) == changes
     expect outcome(put_sheet(sheet_of() + "2,2,Case files,1901")) == "+1 -0 ~0"

@@ -6,8 +6,10 @@ import ../helpers/archivists {
 }
 import ../helpers/researchers { shown }
 import ../helpers/samples { open }
-import ../helpers/setups { first_list, with_folders, with_notes, with_sheet }
-import ../helpers/spreadsheets { edited, outcome, put_sheet, sheet_of, without_row }
+import ../helpers/setups { first_list, first_sheet, with_folders, with_notes, with_sheet }
+import ../helpers/spreadsheets {
+  edited, outcome, put_sheet, sheet_of, without_note_column, without_row,
+}
 
 with scenarios
 
@@ -63,6 +65,24 @@ test "another finding aid takes a sheet only without its version" {
 
     // The two lists are now the same.
     expect outcome(put_sheet(sheet, id: "hale")) == "409 stale_sheet"
+  })
+}
+
+test "a stale sheet is told why, and before its lift is looked at" {
+  with_notes(() => {
+    (sheet, reason) = each(
+      (
+        edited(sheet_of(), "Version ", "Version 0"),
+        "the sheet is from another finding aid, or the list has changed since",
+      ),
+      (Text(first_sheet), "a sheet with no version is only taken by a list with no folders"),
+      (
+        without_note_column(sheet_of()),
+        "a sheet with no Note column is only taken by a list with no notes",
+      ),
+    )
+
+    expect put_sheet(sheet, "?lift=9").text_at("message") == reason
   })
 }
 
