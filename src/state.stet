@@ -339,9 +339,7 @@ pub fn State.remove_folder(edit self, id: Str, place: Place) {
   proof after_removing(old self, self, id, index_of(was, place) else 0)
 }
 
-// Makes the sheet's folders the whole list. `lift` has to be the number of restrictions that this
-// lifts and of hidden titles that it reveals, so that a column that's cleared or sorted can't
-// publish them by accident.
+// Makes the sheet's folders the whole list, unless `upload.approve` refuses it.
 pub fn State.replace_list(edit self, id: Str, sent: Sheet, lift: Int) -> Changes {
   spec was = old @saved_list(id)
   claim if succeeds { @saved_list(id) == sent.folders }
@@ -372,14 +370,7 @@ pub fn State.replace_list(edit self, id: Str, sent: Sheet, lift: Int) -> Changes
   }
 
   list = @all_folders(id)
-  changes = upload.preview(id, list, sent)
-  (lifted, revealed) = (changes.lifted.size, changes.revealed.size)
-  if lift != lifted + revealed {
-    fail error.conflict(
-      "the sheet lifts {lifted} restrictions and reveals {revealed} titles, and ?lift= has to confirm the total",
-      code: "lifts_restrictions",
-    )
-  }
+  changes = upload.approve(id, list, sent, lift)
 
   // Saving the same list again could renumber its rows, and have its pages rendered again.
   if sent.folders == list { return changes }

@@ -1,4 +1,4 @@
-// What a sheet would do to a list, and whether it may.
+// Whether a sheet that has been read may replace a list, and what that would change.
 import error
 import json { Json }
 import ./catalog { Folder, Number, Place, Title }
@@ -16,6 +16,112 @@ pub data Changes is Json {
 }
 
 pub data Revealed { box: Number, number: Number, title: Title }
+
+// Returns what the sheet would change. It fails if the sheet is stale, as its upload would.
+pub fn preview(id: Str, list: [Folder], sent: Sheet) -> Changes {
+  claim succeeds == (began_as(sent, id, list) and shows_notes(sent, list))
+  claim if succeeds { result.lifted == lifted_places(list, sent.folders) }
+  claim if succeeds { result.revealed == revealed_rows(list, sent.folders) }
+
+  refuse_if_stale(id, list, sent)
+  compare(list, sent.folders)
+}
+
+// Fails unless the sheet may be saved in place of `list`, and returns what that will change.
+pub fn approve(id: Str, list: [Folder], sent: Sheet, lift: Int) -> Changes {
+  refuse_if_stale(id, list, sent)
+  changes = compare(list, sent.folders)
+  refuse_unless_confirmed(changes, lift)
+  changes
+}
+
+// A sheet is stale if saving it could undo a colleague's work. That's so if it didn't begin as the
+// list that's there now, or if it has no column for that list's notes.
+fn refuse_if_stale(id: Str, list: [Folder], sent: Sheet) {
+  match sent.version {
+    some(version) => if version != sheet.version_of(id, list) {
+      fail stale("the sheet is from another finding aid, or the list has changed since")
+    }
+    none => if not list.is_empty() {
+      fail stale("a sheet with no version is only taken by a list with no folders")
+    }
+  }
+
+  if not sent.has_note_column and list.any(folder => folder.note is not none) {
+    fail stale("a sheet with no Note column is only taken by a list with no notes")
+  }
+}
+
+fn stale(take reason: error.Sentence) -> error.Error { error.conflict(reason, code: "stale_sheet") }
+
+// Staff have to say how many restrictions they lift and hidden titles they reveal, so that a column
+// that's cleared or sorted can't publish them by accident.
+fn refuse_unless_confirmed(changes: Changes, lift: Int) {
+  (lifted, revealed) = (changes.lifted.size, changes.revealed.size)
+  if lift != lifted + revealed {
+    fail error.conflict(
+      "the sheet lifts {lifted} restrictions and reveals {revealed} titles, and ?lift= has to confirm the total",
+      code: "lifts_restrictions",
+    )
+  }
+}
+
+fn compare(was: [Folder], now: [Folder]) -> Changes {
+  (in_was, in_now) = (by_place(was), by_place(now))
+  lifted = find_lifted(was, now)
+  revealed = find_revealed(was, now, lifted)
+  Changes {
+    added: now.count(folder => not in_was.has(place_of(folder))),
+    removed: was.count(folder => not in_now.has(place_of(folder))),
+    changed: was.count(folder => in_now.get(place_of(folder)) is some(at) and now[at] != folder),
+    lifted,
+    revealed,
+  }
+}
+
+fn find_lifted(was: [Folder], now: [Folder]) -> List<Place> {
+  claim result == lifted_places(was, now)
+
+  still_closed = Set.of(now.filter(folder => folder.restriction is not none).map(place_of))
+  prove every folder in was {
+    still_closed.has(place_of(folder)) == is_closed_in(now, folder)
+  }
+
+  was
+    .filter(folder => folder.restriction is not none and not still_closed.has(place_of(folder)))
+    .map(place_of)
+}
+
+fn find_revealed(was: [Folder], now: [Folder], lifted: [Place]) -> List<Revealed> {
+  proved require lifted == lifted_places(was, now)
+  claim result == revealed_rows(was, now)
+
+  hidden = hidden_titles(was)
+  counted = Set.of(lifted)
+  now
+    .filter(
+      row => row.restriction is none and hidden.has(row.title) and not counted.has(place_of(row))
+    )
+    .map(row => Revealed { box: row.box, number: row.number, title: row.title })
+}
+
+fn hidden_titles(list: [Folder]) -> Set<Title> {
+  claim every title: Title { result.has(title) == hides_title(list, title) }
+
+  shown = Set.of(list.filter(folder => folder.restriction is none).map(folder => folder.title))
+  Set.of(list.filter(folder => not shown.has(folder.title)).map(folder => folder.title))
+}
+
+fn by_place(folders: [Folder]) -> Map<Place, Int> {
+  var indexes = Map<Place, Int>()
+  for index, folder in folders { indexes[place_of(folder)] = index }
+  indexes
+}
+
+fn place_of(folder: Folder) -> Place { Place { box: folder.box, number: folder.number } }
+
+// The rest states the same rules plainly, for the claims here and in state.stet. It shares nothing
+// with the code above, so that one slip can't change both.
 
 // Whether `list` has a restricted folder with this one's box and number.
 pub spec fn is_closed_in(list: [Folder], folder: Folder) -> Bool {
@@ -58,79 +164,3 @@ pub spec fn began_as(sent: Sheet, id: Str, list: [Folder]) -> Bool {
 pub spec fn shows_notes(sent: Sheet, list: [Folder]) -> Bool {
   sent.has_note_column or list.all(folder => folder.note is none)
 }
-
-// Fails unless the sheet began as `list`, since it could then undo a colleague's change. So could
-// one that leaves out the notes.
-pub fn preview(id: Str, list: [Folder], sent: Sheet) -> Changes {
-  claim succeeds == (began_as(sent, id, list) and shows_notes(sent, list))
-  claim if succeeds { result.lifted == lifted_places(list, sent.folders) }
-  claim if succeeds { result.revealed == revealed_rows(list, sent.folders) }
-
-  match sent.version {
-    some(version) => if version != sheet.version_of(id, list) {
-      fail stale("the sheet is from another finding aid, or the list has changed since")
-    }
-    none => if not list.is_empty() {
-      fail stale("a sheet with no version is only taken by a list with no folders")
-    }
-  }
-
-  if not sent.has_note_column and list.any(folder => folder.note is not none) {
-    fail stale("a sheet with no Note column is only taken by a list with no notes")
-  }
-
-  compare(list, sent.folders)
-}
-
-fn stale(take reason: error.Sentence) -> error.Error { error.conflict(reason, code: "stale_sheet") }
-
-fn compare(was: [Folder], now: [Folder]) -> Changes {
-  (in_was, in_now) = (by_place(was), by_place(now))
-  Changes {
-    added: now.count(folder => not in_was.has(place_of(folder))),
-    removed: was.count(folder => not in_now.has(place_of(folder))),
-    changed: was.count(folder => in_now.get(place_of(folder)) is some(at) and now[at] != folder),
-    lifted: lifted(was, now),
-    revealed: revealed(was, now),
-  }
-}
-
-fn lifted(was: [Folder], now: [Folder]) -> List<Place> {
-  claim result == lifted_places(was, now)
-
-  still_closed = Set.of(now.filter(folder => folder.restriction is not none).map(place_of))
-  prove every folder in was {
-    still_closed.has(place_of(folder)) == is_closed_in(now, folder)
-  }
-
-  was
-    .filter(folder => folder.restriction is not none and not still_closed.has(place_of(folder)))
-    .map(place_of)
-}
-
-fn revealed(was: [Folder], now: [Folder]) -> List<Revealed> {
-  claim result == revealed_rows(was, now)
-
-  hidden = hidden_titles(was)
-  counted = Set.of(lifted(was, now))
-  now
-    .filter(
-      row => row.restriction is none and hidden.has(row.title) and not counted.has(place_of(row))
-    )
-    .map(row => Revealed { box: row.box, number: row.number, title: row.title })
-}
-
-fn hidden_titles(list: [Folder]) -> Set<Title> {
-  claim every title: Title { result.has(title) == hides_title(list, title) }
-
-  shown = Set.of(list.filter(folder => folder.restriction is none).map(folder => folder.title))
-  Set.of(list.filter(folder => not shown.has(folder.title)).map(folder => folder.title))
-}
-
-fn by_place(folders: [Folder]) -> Map<Place, Int> {
-  var indexes = Map<Place, Int>()
-  for index, folder in folders { indexes[place_of(folder)] = index }
-  indexes
-}
-
-fn place_of(folder: Folder) -> Place { Place { box: folder.box, number: folder.number } }
