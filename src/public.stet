@@ -51,23 +51,23 @@ fn serve(request: Request, id: Str, form: Form) -> Response {
 // Returns one that has every edit that was saved before the call, or none if the finding aid isn't
 // published.
 fn current_response(request: Request, id: Str, form: Form) -> Frozen<Precompressed>? {
-  (key, version) = ("{form.name}/{id}", try database.state().published_version(id))
-  if Rendered.get(key, version) is some(kept) { return kept }
+  (key, stamp) = ("{form.name}/{id}", try database.state().published_stamp(id))
+  if Rendered.get(key, stamp) is some(kept) { return kept }
 
   // Readers who miss it take turns, so the first renders it and the rest find it kept. The
   // request's own time limit ends the wait.
   slots.run_when_free(key, () => 1, forever, () => {
-    Rendered.get(key, version) else render_and_keep(request, id, form, key)
+    Rendered.get(key, stamp) else render_and_keep(request, id, form, key)
   }) else fail error.unavailable("gave up waiting for a finding aid to be rendered")
 }
 
 fn render_and_keep(request: Request, id: Str, form: Form, key: Str) -> Frozen<Precompressed>? {
-  // The version and the folders have to come from the same moment's state.
+  // The stamp and the folders have to come from the same moment's state.
   current = database.state()
-  version = try current.published_version(id)
+  stamp = try current.published_stamp(id)
   (response, size) = try saved_state.read(request, current, state => response_from(state, id, form))
   render_cache.fit_to_memory(size)
-  Rendered.put(key, version, response, size)
+  Rendered.put(key, stamp, response, size)
   response
 }
 
@@ -109,10 +109,10 @@ fn render(id: Str, published: Publication, form: Form) -> (Frozen<Precompressed>
   // The tag comes from the body, so it doesn't give away an edit to a restricted folder. It's weak
   // since a response with a strong one isn't compressed.
   body = response.bytes() else panic("a page or a sheet is in memory")
-  version = http.Version { tag: codec.hex(sha256.sha256(body)), weak: true }
+  etag = http.Version { tag: codec.hex(sha256.sha256(body)), weak: true }.etag()
 
   // A browser may keep a copy, but has to ask before showing it, so that a restriction holds at
   // once.
-  tagged = response.header("etag", version.etag()).header("cache-control", "no-cache")
+  tagged = response.header("etag", etag).header("cache-control", "no-cache")
   (Frozen.of(Precompressed(tagged)), body.size)
 }

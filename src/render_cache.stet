@@ -10,7 +10,7 @@ import server/compression { Precompressed }
 const max_entries = 2_000
 const max_bytes = 96 << 20
 
-data Entry { version: Text, response: Frozen<Precompressed> }
+data Entry { stamp: Text, response: Frozen<Precompressed> }
 
 pub type Entries { by_key: Lru<Text, Entry> = Lru.new(max_entries, max_bytes) }
 
@@ -18,22 +18,16 @@ pub locked port Rendered = Entries { get, put, fit }
 
 pub fn new() -> Entries { Entries {} }
 
-// Returns what was put for this key, but only if it was made from this version of its finding
-// aid or a later one.
-pub fn Entries.get(edit self, key: Text, version: Text) -> Frozen<Precompressed>? {
+// Returns what was put for this key, but only if it was made when its finding aid had this
+// stamp or a later one.
+pub fn Entries.get(edit self, key: Text, stamp: Text) -> Frozen<Precompressed>? {
   entry = try @by_key.get(key)
-  if entry.version >= version { entry.response } else { none }
+  if entry.stamp >= stamp { entry.response } else { none }
 }
 
-pub fn Entries.put(
-  edit self,
-  key: Text,
-  version: Text,
-  response: Frozen<Precompressed>,
-  size: Size,
-) {
+pub fn Entries.put(edit self, key: Text, stamp: Text, response: Frozen<Precompressed>, size: Size) {
   // One that's too large to keep is just rendered each time.
-  _ = @by_key.put(key, Entry { version, response }, size)
+  _ = @by_key.put(key, Entry { stamp, response }, size)
 }
 
 // Has the cache give way to the archive, which shares the process's memory limit. Call it before

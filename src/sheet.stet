@@ -13,8 +13,8 @@ pub table Column | heading: Str {
   note           | "Note"
 }
 
-// The code by which a sheet says which list it came from. It's a hash, and not the version that
-// state.stet keeps, since that one also changes with a finding aid's title or description.
+// The code by which a sheet says which list it came from. It's a hash, and not the stamp that
+// state.stet keeps, since that also changes with a finding aid's title or description.
 pub fn version_of(id: Str, folders: [Folder]) -> Text {
   var hash = sha256.Sha256.new()
   hash.add(id)

@@ -17,12 +17,17 @@ import ./upload { Changes }
 pub type State {
   aids: store.Table<Text, Aid, store.InMemory, AidIndexes> = store.Table(),
   folders: store.Table<(Text, Int), Folder, store.InMemory, FolderIndexes> = store.Table(),
-  // Every change to a finding aid or its folders gives it a new version, which sorts after the
-  // last. So a response that was made from this version is up to date.
-  versions: store.Table<Text, Text> = store.Table(),
+  // Every change to a finding aid or its folders gives it a new stamp, which sorts after the last.
+  // So a cached response that was made at this stamp is up to date.
+  stamps: store.Table<Text, Text> = store.Table(),
 }
 
-pub State is store.Tables { removed = ["version"] }
+// Saved data has these names, and wouldn't open without them. The first builds kept one stamp for
+// the whole archive, as "version", and the store has to be told that it was dropped on purpose.
+pub State is store.Tables {
+  stamps as "versions"
+  removed = ["version"]
+}
 
 data AidIndexes { published_title: store.Index<Text> }
 
@@ -133,12 +138,12 @@ pub spec fn State.published_aid(self, id: Str) -> Aid? {
 }
 
 // Returns none for a draft, as `publication` does.
-pub fn State.published_version(self, id: Str) -> Text? {
+pub fn State.published_stamp(self, id: Str) -> Text? {
   claim (result is none) == (@published_aid(id) is none)
 
   aid = try @aids.get(id)
   if not aid.is_published { return none }
-  @versions.get(id) else ""  // It may not have been changed since before versions were kept.
+  @stamps.get(id) else ""  // It may not have been changed since before stamps were kept.
 }
 
 // Returns none for a draft, as if there were no such finding aid.
@@ -430,18 +435,14 @@ fn State.changed_ids(self, before: State) -> Set<Text> {
 pub State is saved_state.Stored {
   fn add_to_change(before: State, edit after: State, edit tx: Tx) {
     for id in after.changed_ids(before) {
-      if after.aids.has(id) {
-        after.versions.put(id, tx.new_id())
-      } else {
-        after.versions.remove(id)
-      }
+      if after.aids.has(id) { after.stamps.put(id, tx.new_id()) } else { after.stamps.remove(id) }
     }
   }
 
   // This runs after every change, whichever route made it. If a rule is broken, nothing is saved.
   fn rules(before: State, after: State, edit tx: Tx) {
     // A new table won't compile until it's listed here.
-    State { aids, folders, versions: _ } = after
+    State { aids, folders, stamps: _ } = after
 
     // Only staff can sign in, and a change from a public route has no user.
     is_unchanged = aids.all_changes(before.aids, (_, _, _) => false)

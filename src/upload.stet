@@ -120,8 +120,8 @@ fn by_place(folders: [Folder]) -> Map<Place, Int> {
 
 fn place_of(folder: Folder) -> Place { Place { box: folder.box, number: folder.number } }
 
-// The rest states the same rules plainly, for the claims here and in state.stet. It shares nothing
-// with the code above, so that one slip can't change both.
+// The rest states the same rules plainly, for the claims here and in state.stet. It's kept apart
+// from the code above, so that one slip can't change both.
 
 // Whether `list` has a restricted folder with this one's box and number.
 pub spec fn is_closed_in(list: [Folder], folder: Folder) -> Bool {
