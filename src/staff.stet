@@ -1,5 +1,6 @@
 // The routes with which staff keep the finding aids.
 import error
+import format
 import json { Json }
 import url
 import server/http { Created, Reply, Request, Response, Staff }
@@ -10,6 +11,25 @@ import ./sheet
 import ./sheet_reader { Problem }
 import ./state { database }
 import ./upload
+
+// This is the only write that takes options.
+const upload_route = "PUT /staff/aids/:id/folders.csv"
+
+data UploadOptions is http.Query { preview: Bool = false, lift: Int = 0 }
+
+const upload_option_names: List<Str> = format.names_of<UploadOptions, http.InQuery>()
+
+// Fails if a write has an option that its route doesn't take. The library would ignore it, and so
+// save what was meant as a preview.
+pub fn check_options(route: Str, request: Request) {
+  query = request.target().cut('?').1 else return
+  for option in url.parse_query(query) {
+    if not (route == upload_route and upload_option_names.has(option.name)) {
+      refusal = error.bad_request("isn't an option of this route, so nothing was saved")
+      fail error.with_field(refusal, option.name)
+    }
+  }
+}
 
 pub fn add_routes(edit router: http.Router<Text>) {
   router.read("GET /staff/aids", list_aids)
@@ -32,25 +52,9 @@ pub fn add_routes(edit router: http.Router<Text>) {
     // The largest list's sheet is about 53 MB. The memory is for a sheet of that size with
     // millions of short rows, which are all checked for repeats before it's refused as too long.
     group.with(http.Options { max_body: 60_000_000, memory: 512 << 20 }, large => {
-      large.write("PUT /staff/aids/:id/folders.csv", take_sheet)
+      large.write(upload_route, take_sheet)
     })
   })
-}
-
-// Fails if a write has an option that its route doesn't take. The library would ignore it, and so
-// save what was meant as a preview.
-pub fn check_options(route: Str, request: Request) {
-  query = request.target().cut('?').1 else return
-  for option in url.parse_query(query) {
-    if not takes_option(route, option.name) {
-      refusal = error.bad_request("isn't an option of this route, so nothing was saved")
-      fail error.with_field(refusal, option.name)
-    }
-  }
-}
-
-fn takes_option(route: Str, name: Str) -> Bool {
-  route == "PUT /staff/aids/:id/folders.csv" and name is "preview" | "lift"
 }
 
 data AidReply is Json { id: Text, title: Text, description: Text, is_published: Bool }
@@ -176,8 +180,6 @@ fn send_sheet(_: Staff<Text>, request: Request, id: Str) -> Response {
   })
 }
 
-// `takes_option` has to list these.
-data UploadOptions is http.Query { preview: Bool = false, lift: Int = 0 }
 data BadSheetReply is Json { error: Text, message: Text, problems: List<Problem> }
 
 fn take_sheet(
