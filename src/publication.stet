@@ -24,15 +24,6 @@ pub spec fn only_open(folders: [Folder]) -> [Folder] {
 pub fn of(aid: Aid, folders: [Folder]) -> Publication {
   claim expand(result.runs) == only_open(folders).map(folder => as_shown(folder))
 
-  // Nothing is shown but open folders, and none of those is left out.
-  claim every shown in expand(result.runs) {
-    any folder in folders { folder.restriction is none and as_shown(folder) == shown }
-  }
-
-  claim every folder in folders {
-    if folder.restriction is none { expand(result.runs).has(as_shown(folder)) }
-  }
-
   listed = listed_folders(folders)
   Publication {
     title: aid.title,

@@ -148,32 +148,15 @@ pub fn State.published_stamp(self, id: Str) -> Text? {
 
 // Returns none for a draft, as if there were no such finding aid.
 pub fn State.publication(self, id: Str) -> Publication? {
-  claim (result is not none) == (@aids.row(id) is some(aid) and aid.is_published)
+  claim (result is none) == (@published_aid(id) is none)
 
   // Its ranges expand to the open folders of the saved list, each once, and in that list's order.
   claim if result is some(published) {
     expand(published.runs) == only_open(@saved_list(id)).map(folder => as_shown(folder))
   }
 
-  claim if result is some(published) and @aids.row(id) is some(aid) {
+  claim if result is some(published) and @published_aid(id) is some(aid) {
     published.title == aid.title and published.description == aid.description
-  }
-
-  // It shows this finding aid's saved folders that have no restriction, and nothing else.
-  claim if result is some(published) {
-    every shown in expand(published.runs) {
-      any folder: Folder {
-        @lists(id, folder) and folder.restriction is none and as_shown(folder) == shown
-      }
-    }
-  }
-
-  claim if result is some(published) {
-    every position: Int {
-      if @folders.row((id, position)) is some(folder) and folder.restriction is none {
-        expand(published.runs).has(as_shown(folder))
-      }
-    }
   }
 
   aid = try @aids.get(id)
@@ -181,16 +164,8 @@ pub fn State.publication(self, id: Str) -> Publication? {
   publication.of(aid, @folders_of(id))
 }
 
-spec fn State.lists(self, id: Str, folder: Folder) -> Bool {
-  any key: (Text, Int) { key.0 == id and @folders.row(key) == some(folder) }
-}
-
 fn State.folders_of(self, id: Str) -> List<Folder> {
   claim result == @saved_list(id)
-  claim every folder in result { @lists(id, folder) }
-  claim every position: Int {
-    if @folders.row((id, position)) is some(folder) { result.has(folder) }
-  }
 
   // This is the walk's `values`, written out since a proof doesn't know the order of those.
   var folders = List<Folder>()
