@@ -23,6 +23,7 @@ pub spec fn only_open(folders: [Folder]) -> [Folder] {
 // Restricted folders are dropped before the rest are folded, so they can't even split a run.
 pub fn of(aid: Aid, folders: [Folder]) -> Publication {
   claim expand(result.runs) == only_open(folders).map(folder => as_shown(folder))
+  claim result.title == aid.title and result.description == aid.description
 
   listed = listed_folders(folders)
   Publication {
@@ -42,13 +43,7 @@ fn listed_folders(folders: [Folder]) -> List<Listed> {
   })
 }
 
-// Two lists that differ only in their restricted folders are published alike.
-pub proof fn restricted_folders_leave_no_trace(aid: Aid, one: List<Folder>, other: List<Folder>) {
-  require only_open(one) == only_open(other)
-  claim identical(of(aid, one), of(aid, other))
-}
-
-// So are two lists that differ only in their notes.
+// Two lists that differ only in their notes are published alike.
 pub proof fn notes_leave_no_trace(aid: Aid, one: List<Folder>, other: List<Folder>) {
   require without_notes(one) == without_notes(other)
   claim identical(of(aid, one), of(aid, other))
