@@ -4,6 +4,12 @@ import json { Json }
 import unicode
 
 pub const max_folders = 20_000  // in one finding aid
+pub const max_number = 999_999
+
+// The types' messages below spell these out, since a `where`'s message can't name a constant.
+pub const max_title_bytes = 500  // and in a restriction
+pub const max_dates_bytes = 100
+pub const max_note_bytes = 200
 
 pub fn list_full() -> error.Error {
   error.conflict("a finding aid can have at most {max_folders} folders", code: "list_full")
@@ -15,22 +21,25 @@ pub type AidId = Text
     "must be 1 to 64 lower-case letters, digits or hyphens"
 
 pub type Title = Text
-  where it.size <= 500 and is_line(it), "must be one line of 1 to 500 bytes, with no outer spaces"
+  where it.size <= max_title_bytes and is_line(it),
+    "must be one line of 1 to 500 bytes, with no outer spaces"
 
 pub type Description = Text where it.size <= 50_000
 
 pub type Dates = Text
-  where it.size <= 100 and is_line(it), "must be one line of 1 to 100 bytes, with no outer spaces"
+  where it.size <= max_dates_bytes and is_line(it),
+    "must be one line of 1 to 100 bytes, with no outer spaces"
 
 // Why a folder is closed, in words for staff.
 pub type Restriction = Title
 
 // What archivists tell one another about a folder. Researchers never see it.
 pub type Note = Text
-  where it.size <= 200 and is_line(it), "must be one line of 1 to 200 bytes, with no outer spaces"
+  where it.size <= max_note_bytes and is_line(it),
+    "must be one line of 1 to 200 bytes, with no outer spaces"
 
 // The number of a box, or of a folder in its box.
-pub type Number = Int where 0 <= it <= 999_999
+pub type Number = Int where 0 <= it <= max_number
 
 // A finding aid, apart from its container list.
 pub data Aid is Json { title: Title, description: Description, is_published: Bool }

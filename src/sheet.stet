@@ -4,13 +4,15 @@ import csv
 import sha256
 import ./catalog { Folder }
 
-pub table Column | heading: Str {
-  box            | "Box"
-  number         | "Folder"
-  title          | "Title"
-  dates          | "Dates"
-  restriction    | "Restriction"
-  note           | "Note"
+// The columns, in the order in which they're downloaded. Text is :codes, since :words would let a
+// spreadsheet turn "March 1950" into a date. A sheet that's sent back needs the required ones.
+pub table Column | heading: Str  | format: csv.ColumnFormat | is_required: Bool {
+  box            | "Box"         | :general                 | true
+  number         | "Folder"      | :general                 | true
+  title          | "Title"       | :codes                   | true
+  dates          | "Dates"       | :codes                   | true
+  restriction    | "Restriction" | :codes                   | true
+  note           | "Note"        | :codes                   | false
 }
 
 // The code by which a sheet says which list it came from. It's a hash, and not the stamp that
@@ -30,15 +32,25 @@ pub fn version_of(id: Str, folders: [Folder]) -> Text {
   codec.hex(hash.digest()[..16])
 }
 
+// After the columns comes one that's empty, and has the version as its heading.
 pub fn write(id: Str, folders: [Folder]) -> csv.Writer {
-  // Text is :codes, since :words would let a spreadsheet turn "March 1950" into a date.
-  var sheet =
-    csv.Writer.for_people(',', [:general, :general, :codes, :codes, :codes, :codes, :general])
+  var sheet = csv.Writer.for_people(',', Column.all.map(column => column.format))
   for column in Column.all { sheet.write_cell(column.heading) }
   sheet.write_cell("Version {version_of(id, folders)}")
-  for Folder { box, number, title, dates, restriction, note } in folders {
-    sheet.write_row(["{box}", "{number}", title, dates, restriction else "", note else "", ""])
+  for folder in folders {
+    sheet.write_row(Column.all.map(column => cell_of(folder, column)) + [""])
   }
 
   sheet
+}
+
+fn cell_of(folder: Folder, column: Column) -> Text {
+  match column {
+    :box => "{folder.box}"
+    :number => "{folder.number}"
+    :title => folder.title
+    :dates => folder.dates
+    :restriction => folder.restriction else ""
+    :note => folder.note else ""
+  }
 }

@@ -96,6 +96,12 @@ fn next_filled(edit rows: csv.Reader) -> Bool {
   false
 }
 
+// As in "Box, Folder or Title".
+const known_headings: Text = {
+  headings = Column.all.map(column => column.heading)
+  "{headings[..headings.size - 1].join(", ")} or {headings[headings.size - 1]}"
+}
+
 fn Reader.read_headings(edit self, row: Int, cells: [Text]) {
   for position, cell in cells {
     heading = unicode.trim(cell)
@@ -113,16 +119,12 @@ fn Reader.read_headings(edit self, row: Int, cells: [Text]) {
 
       @version = VersionColumn { position, heading, code: unicode.trim(code) }
     } else if not heading.is_empty() {
-      @problems.add(
-        row,
-        heading,
-        "a heading must be Box, Folder, Title, Dates, Restriction or Note",
-      )
+      @problems.add(row, heading, "a heading must be {known_headings}")
     }
   }
 
   for column in Column.all {
-    if column != :note and not @positions.has(column) {
+    if column.is_required and not @positions.has(column) {
       @problems.add(row, column.heading, "this heading is missing")
     }
   }
@@ -186,11 +188,11 @@ fn unless_empty(take cell: Text) -> Text? {
 
 fn Reader.report_unfit(edit self, row: Int, column: Column) {
   @problems.add(row, column.heading, match column {
-    :box | :number => "must be a whole number from 0 to 999,999"
-    :title => "must be one line of 1 to 500 bytes"
-    :dates => "must be one line of up to 100 bytes"
-    :restriction => "must be one line of up to 500 bytes"
-    :note => "must be one line of up to 200 bytes"
+    :box | :number => "must be a whole number from 0 to {catalog.max_number.with_commas()}"
+    :title => "must be one line of 1 to {catalog.max_title_bytes} bytes"
+    :dates => "must be one line of up to {catalog.max_dates_bytes} bytes"
+    :restriction => "must be one line of up to {catalog.max_title_bytes} bytes"
+    :note => "must be one line of up to {catalog.max_note_bytes} bytes"
   })
 }
 
