@@ -5,14 +5,16 @@ import sha256
 import ./catalog { Folder }
 
 // The columns, in the order in which they're downloaded. Text is :codes, since :words would let a
-// spreadsheet turn "March 1950" into a date. A sheet that's sent back needs the required ones.
-pub table Column | heading: Str  | format: csv.ColumnFormat | is_required: Bool {
-  box            | "Box"         | :general                 | true
-  number         | "Folder"      | :general                 | true
-  title          | "Title"       | :codes                   | true
-  dates          | "Dates"       | :codes                   | true
-  restriction    | "Restriction" | :codes                   | true
-  note           | "Note"        | :codes                   | false
+// spreadsheet turn "March 1950" into a date. A sheet that's sent back needs the required columns,
+// and text in each of their cells but those that can be empty.
+pub table Column | heading: Str | format: csv.ColumnFormat | is_required: Bool
+    | can_be_empty: Bool {
+  box         | "Box"         | :general | true  | false
+  number      | "Folder"      | :general | true  | false
+  title       | "Title"       | :codes   | true  | false
+  dates       | "Dates"       | :codes   | true  | true
+  restriction | "Restriction" | :codes   | true  | true
+  note        | "Note"        | :codes   | false | true
 }
 
 // The code by which a sheet says which list it came from. It's a hash, and not the stamp that

@@ -2,7 +2,7 @@
 import csv
 import json { Json }
 import unicode
-import ./catalog { Dates, Folder, Note, Number, Restriction, Title, max_folders }
+import ./catalog { Dates, Folder, Note, Number, Place, Restriction, Title, max_folders }
 import ./sheet { Column }
 
 const max_problems = 100
@@ -67,7 +67,7 @@ data VersionColumn { position: Int, heading: Text, code: Text }
 type Reader {
   positions: Map<Column, Int> = Map(),
   version: VersionColumn? = none,
-  first_rows: Map<(Number, Number), Int> = Map(),  // where each box and number was first listed
+  first_rows: Map<Place, Int> = Map(),  // the row in which each place was first listed
   folders: List<Folder> = [],
   problems: Problems = Problems {},
 }
@@ -130,39 +130,54 @@ fn Reader.read_headings(edit self, row: Int, cells: [Text]) {
   }
 }
 
+// A sheet with any problem is refused whole, so it doesn't matter what's kept of that row.
 fn Reader.read_folder(edit self, row: Int, cells: [Text]) {
-  box = number_in(@cell(cells, :box))
-  number = number_in(@cell(cells, :number))
-  title = Title.of(@cell(cells, :title))
-  dates = Dates.of(unless_empty(@cell(cells, :dates)) else "undated")
-  reason = unless_empty(@cell(cells, :restriction))
-  restriction = if reason is some(text) { Restriction.of(text) } else { none }
-  remark = unless_empty(@cell(cells, :note))
-  note = if remark is some(text) { Note.of(text) } else { none }
-
-  if box is none { @report_unfit(row, :box) }
-  if number is none { @report_unfit(row, :number) }
-  if box is some(in_box) and number is some(in_order) { @claim_place(row, in_box, in_order) }
-  if title is none { @report_unfit(row, :title) }
-  if dates is none { @report_unfit(row, :dates) }
-  if reason is not none and restriction is none { @report_unfit(row, :restriction) }
-  if remark is not none and note is none { @report_unfit(row, :note) }
+  place = @read_place(row, cells)
+  title = @read_cell(row, cells, :title, text => Title.of(text))
+  dates = @read_cell(row, cells, :dates, text => Dates.of(text))
+  restriction = @read_cell(row, cells, :restriction, text => Restriction.of(text))
+  note = @read_cell(row, cells, :note, text => Note.of(text))
 
   // The rows of a sheet that's too long are still checked, but needn't be kept.
   if @folders.size == max_folders { return }
+  Place { box, number } = place else return
   @folders.push(Folder {
-    box: box else return,
-    number: number else return,
+    box,
+    number,
     title: title else return,
-    dates: dates else return,
+    dates: dates else "undated",
     restriction,
     note,
   })
 }
 
-fn Reader.cell(self, cells: [Text], column: Column) -> Text {
-  position = @positions.get(column) else return ""  // Only Note can be missing.
-  without_marks(unicode.trim(cells.get(position) else return ""))
+fn Reader.read_place(edit self, row: Int, cells: [Text]) -> Place? {
+  box = @read_cell(row, cells, :box, text => number_in(text))
+  number = @read_cell(row, cells, :number, text => number_in(text))
+  place = Place { box: try box, number: try number }
+  @report_if_repeated(row, place)
+  place
+}
+
+// Returns none if the cell is empty and can be, or else if it doesn't fit, which is reported.
+fn Reader.read_cell<T>(
+  edit self,
+  row: Int,
+  cells: [Text],
+  column: Column,
+  parse: fn(take Text) -> T?,
+) -> T? {
+  text = @text_under(column, cells) else ""
+  if text.is_empty() and column.can_be_empty { return none }
+
+  value = parse(text)
+  if value is none { @report_unfit(row, column) }
+  value
+}
+
+// Returns none if the sheet has no such column, or the row ends before it.
+fn Reader.text_under(self, column: Column, cells: [Text]) -> Text? {
+  without_marks(unicode.trim(try cells.get(try @positions.get(column))))
 }
 
 // `csv.unescape_formula` drops any mark that its writer could add, in any column and to any text.
@@ -182,10 +197,6 @@ fn without_marks(cell: Str) -> Text {
 
 fn number_in(cell: Str) -> Number? { Number.of(try cell.bytes.parse_digits(10)) }
 
-fn unless_empty(take cell: Text) -> Text? {
-  if cell.is_empty() { none } else { cell }
-}
-
 fn Reader.report_unfit(edit self, row: Int, column: Column) {
   @problems.add(row, column.heading, match column {
     :box | :number => "must be a whole number from 0 to {catalog.max_number.with_commas()}"
@@ -196,14 +207,11 @@ fn Reader.report_unfit(edit self, row: Int, column: Column) {
   })
 }
 
-fn Reader.claim_place(edit self, row: Int, box: Number, number: Number) {
-  first: Int = @first_rows.get_or_insert((box, number), row)
+fn Reader.report_if_repeated(edit self, row: Int, place: Place) {
+  first: Int = @first_rows.get_or_insert(place, row)
   if first != row {
-    @problems.add(
-      row,
-      Column.number.heading,
-      "box {box}, folder {number} is already in row {first}",
-    )
+    message = "box {place.box}, folder {place.number} is already in row {first}"
+    @problems.add(row, Column.number.heading, message)
   }
 }
 
