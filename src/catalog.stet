@@ -44,6 +44,7 @@ pub type Number = Int where 0 <= it <= max_number
 // A finding aid, apart from its container list.
 pub data Aid is Json { title: Title, description: Description, is_published: Bool }
 
+// Where a folder is kept. No two folders in a list have the same place.
 pub data Place is Json { box: Number, number: Number }
 
 // A folder that has any restriction is hidden from the public.
@@ -57,6 +58,8 @@ pub data Folder {
 }
 
 pub Folder is Json { writes_null = true }
+
+pub fn Folder.place(self) -> Place { Place { box: @box, number: @number } }
 
 pub spec fn without_notes(folders: [Folder]) -> [Folder] {
   folders.map(folder => Folder { ..folder, note: none })

@@ -12,6 +12,7 @@ import server/verbs { Verbs }
 import ./catalog { without_notes }
 import ./download
 import ./pages
+import ./paging { Cursor }
 import ./publication { Publication, only_open }
 import ./render_cache { Rendered }
 import ./state { State, database }
@@ -25,8 +26,6 @@ pub fn add_routes(edit router: http.Router<Text>) {
     group.read("GET /aids/:id/containers.csv", send_download)
   })
 }
-
-data Cursor is http.Query { from: Text = "" }
 
 fn show_index(_: Anyone, request: Request, cursor: Cursor) -> Response {
   aids = database.read(request, state => state.published_aids(cursor.from))

@@ -7,6 +7,7 @@ import server/http { Created, Reply, Request, Response, Staff }
 import server/sheets
 import server/verbs { Verbs }
 import ./catalog { Aid, AidId, Dates, Description, Folder, Note, Number, Place, Restriction, Title }
+import ./paging { Cursor }
 import ./sheet
 import ./sheet_reader { Problem }
 import ./state { database }
@@ -63,7 +64,6 @@ fn aid_reply(id: Str, aid: Aid) -> AidReply {
   AidReply { id, title: aid.title, description: aid.description, is_published: aid.is_published }
 }
 
-data Cursor is http.Query { from: Text = "" }
 data AidsReply { aids: List<AidReply>, next: Text? }
 AidsReply is Json { writes_null = true }
 

@@ -8,6 +8,7 @@ import server/store
 import ./catalog { Aid, AidId, Folder, Place, max_folders }
 import ./filing
 import ./folding { expand }
+import ./paging { aids_per_page }
 import ./publication { Publication, as_shown, only_open }
 import ./sheet_reader { Sheet }
 import ./upload { Changes }
@@ -82,8 +83,6 @@ pub fn State.add_aid(edit self, id: AidId, take aid: Aid) {
 
   @aids.insert(id, aid)
 }
-
-const aids_per_page = 200
 
 // One page of the published finding aids' ids and titles, in order of title.
 pub fn State.published_aids(self, cursor: Str) -> store.Page<(Text, Text)> {

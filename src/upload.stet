@@ -71,9 +71,9 @@ fn compare(was: [Folder], now: [Folder]) -> Changes {
   lifted = find_lifted(was, now)
   revealed = find_revealed(was, now, lifted)
   Changes {
-    added: now.count(folder => not in_was.has(place_of(folder))),
-    removed: was.count(folder => not in_now.has(place_of(folder))),
-    changed: was.count(folder => in_now.get(place_of(folder)) is some(at) and now[at] != folder),
+    added: now.count(folder => not in_was.has(folder.place())),
+    removed: was.count(folder => not in_now.has(folder.place())),
+    changed: was.count(folder => in_now.get(folder.place()) is some(at) and now[at] != folder),
     lifted,
     revealed,
   }
@@ -82,14 +82,15 @@ fn compare(was: [Folder], now: [Folder]) -> Changes {
 fn find_lifted(was: [Folder], now: [Folder]) -> List<Place> {
   claim result == lifted_places(was, now)
 
-  still_closed = Set.of(now.filter(folder => folder.restriction is not none).map(place_of))
+  still_closed =
+    Set.of(now.filter(folder => folder.restriction is not none).map(folder => folder.place()))
   prove every folder in was {
-    still_closed.has(place_of(folder)) == is_closed_in(now, folder)
+    still_closed.has(folder.place()) == is_closed_in(now, folder)
   }
 
   was
-    .filter(folder => folder.restriction is not none and not still_closed.has(place_of(folder)))
-    .map(place_of)
+    .filter(folder => folder.restriction is not none and not still_closed.has(folder.place()))
+    .map(folder => folder.place())
 }
 
 fn find_revealed(was: [Folder], now: [Folder], lifted: [Place]) -> List<Revealed> {
@@ -100,7 +101,7 @@ fn find_revealed(was: [Folder], now: [Folder], lifted: [Place]) -> List<Revealed
   counted = Set.of(lifted)
   now
     .filter(
-      row => row.restriction is none and hidden.has(row.title) and not counted.has(place_of(row))
+      row => row.restriction is none and hidden.has(row.title) and not counted.has(row.place())
     )
     .map(row => Revealed { box: row.box, number: row.number, title: row.title })
 }
@@ -114,11 +115,9 @@ fn hidden_titles(list: [Folder]) -> Set<Title> {
 
 fn by_place(folders: [Folder]) -> Map<Place, Int> {
   var indexes = Map<Place, Int>()
-  for index, folder in folders { indexes[place_of(folder)] = index }
+  for index, folder in folders { indexes[folder.place()] = index }
   indexes
 }
-
-fn place_of(folder: Folder) -> Place { Place { box: folder.box, number: folder.number } }
 
 // The rest states the same rules plainly, for the claims here and in state.stet. It's kept apart
 // from the code above, so that one slip can't change both.

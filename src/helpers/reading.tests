@@ -2,7 +2,7 @@
 // wording, so that it can check them.
 import csv
 import html
-import ../catalog { Folder, Number }
+import ../catalog { Folder, Number, Place }
 
 // A row of a container list, with each line of its dates.
 pub data Row { title: Text, location: Text, dates: List<Text>, count: Text }
@@ -75,14 +75,14 @@ pub fn folders_in(row: Row) -> List<Folder> {
   expect row.count == "{places.size}"
   dated = if row.dates is [only] { places.map(place => (place, only)) } else { dates_in(row.dates) }
   expect dated.map(((place, _)) => place) == places
-  dated.map((((box, number), dates)) => {
-    Folder { box, number, title: row.title, dates, restriction: none }
+  dated.map(((place, dates)) => {
+    Folder { box: place.box, number: place.number, title: row.title, dates, restriction: none }
   })
 }
 
 // Reads lines such as "Box 3, folders 8–9: 1901" as each folder's place and dates.
-fn dates_in(lines: [Text]) -> List<((Number, Number), Text)> {
-  var dated = List<((Number, Number), Text)>()
+fn dates_in(lines: [Text]) -> List<(Place, Text)> {
+  var dated = List<(Place, Text)>()
   for line in lines {
     (location, some(dates)) = line.cut_text(": ") else panic("bad dates")
     expect dated.last()?.1 != dates
@@ -92,19 +92,19 @@ fn dates_in(lines: [Text]) -> List<((Number, Number), Text)> {
   dated
 }
 
-// Reads "Box 3, folders 4–9; Box 4, folder 1" as (box, number) for each folder.
-fn places_in(location: Str) -> List<(Number, Number)> {
-  var places = List<(Number, Number)>()
+// Reads "Box 3, folders 4–9; Box 4, folder 1" as each folder's place.
+fn places_in(location: Str) -> List<Place> {
+  var places = List<Place>()
   for segment in location.split_text("; ") {
     ["Box", box, noun, numbers] = segment.replace(",", "").words().list() else panic("bad segment")
     (first, last) = numbers.cut_text("–")
     expect noun == if last is none { "folder" } else { "folders" }
     expect last is none or number_in(first) < number_in(last else first)
-    expect not (places.last() is some((last_box, last_number))
-      and last_box == number_in(box)
-      and last_number + 1 == number_in(first))
+    expect not (places.last() is some(previous)
+      and previous.box == number_in(box)
+      and previous.number + 1 == number_in(first))
     for number in number_in(first)..=number_in(last else first) {
-      places.push((number_in(box), number))
+      places.push(Place { box: number_in(box), number })
     }
   }
 
