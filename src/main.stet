@@ -3,7 +3,7 @@
 // staff.stet saves what archivists enter in state.stet. For public.stet, publication.stet drops the
 // restricted folders, folding.stet folds the rest, and pages.stet or download.stet writes them out.
 // sheet.stet writes a whole list for staff, sheet_reader.stet reads it back, and upload.stet says
-// what it would change.
+// whether it may be saved, and what it would change.
 
 import cores
 import error
@@ -41,10 +41,12 @@ fn sign_in(staff_tokens: config.Tokens, request: http.SignInRequest) -> auth.Sig
   auth.by_proof(auth.verify_token(request.bearer(), staff_tokens), staff_role)
 }
 
-// The library's usual order of steps, with what has to come before any write.
-data Order {}
+// Every request passes through this on its way to its route. It keeps the library's usual order of
+// refusals, and before any write it refuses unknown options and has the cache give way to the
+// archive. Those are done here so that no route, even one that's added later, can leave them out.
+data BeforeEachWrite {}
 
-Order is http.Order<Text> {
+BeforeEachWrite is http.Order<Text> {
   fn answer(self, edit arrived: http.Arrived<Text>, steps: http.OrderSteps<Text>) -> http.Response {
     arrived.require_path()
     route = arrived.require_route()
@@ -90,7 +92,7 @@ fn main() {
         refuse,
         add_routes,
         store: database.upkeep(),
-        order: compression.Gzipped(Order {}),
+        order: compression.Gzipped(BeforeEachWrite {}),
       )
     })
   }

@@ -46,6 +46,9 @@ pub fn fit_to_memory(incoming: Size = 0) {
 // room that's left now, which is negative if too much is in use.
 pub fn Entries.fit(edit self, spare: Int, incoming: Size) {
   held = i128(@by_key.max_weight) - i128(@by_key.free_weight)
+
+  // The incoming response has been rendered already, so it's in use and `spare` is short by its
+  // size. It's about to be part of the cache, so it's added back just as what's held is.
   room = held + spare + incoming
   @by_key.set_limits(max_entries, Int((room / 4).clamp(0, max_bytes)))
 }

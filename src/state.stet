@@ -38,6 +38,7 @@ AidIndexes is store.Indexes<Text, Aid> {
   }
 }
 
+// An index's key has to sort and a Place doesn't, so this has the id, the box and the number.
 data FolderIndexes { place: store.Index<(Text, Int, Int)> }
 
 FolderIndexes is store.Indexes<(Text, Int), Folder> {
