@@ -1,6 +1,5 @@
 // Reads all of an archive whose pages don't all fit in its server's memory, and then restricts a
 // folder.
-import exec
 import ./support/archive
 import ./support/built
 
@@ -16,5 +15,5 @@ fn main() {
   if not archive.page(1).contains("<p>1,999 folders") { panic("the folder is still shown") }
   archive.crawl(aid_count)
 
-  if exec.stop(server, :term, 10s) is not :exited(0) { panic("the server didn't stop cleanly") }
+  built.stop(server)
 }

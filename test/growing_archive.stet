@@ -1,6 +1,5 @@
 // Whatever has been read, and is being read, staff can add to an archive and restrict its folders.
 // This grows one from lists of drawn sizes, and has readers fill what memory they can as it does.
-import exec
 import random
 import ./support/archive
 import ./support/built
@@ -24,5 +23,5 @@ fn main() {
     archive.restrict_in_crowd(round, aid_count)
   }
 
-  if exec.stop(server, :term, 10s) is not :exited(0) { panic("the server didn't stop cleanly") }
+  built.stop(server)
 }

@@ -1,12 +1,11 @@
 // Takes the largest container list through the built server, a kill and a crowd of readers.
 // Then it publishes the longest run, which the download has to split.
 import csv
-import exec
-import json
 import tasks
 import web
 import ./support/built
-import ./support/lists { Batch, Folder, Place, batch_size, fetch, folder_count, longest_note }
+import ./support/lists { Batch, Folder, Place, folder_count, longest_note }
+import ./support/requests { fetch }
 
 const reader_count = 200
 
@@ -23,38 +22,23 @@ fn folder_at(index: Int) -> Folder {
   }
 }
 
-fn add(staff: web.Client, batch: Batch) {
-  _ = staff.post("/staff/aids/big/folders", :json(json.encode(batch)))
-}
-
-fn expect_no_room(staff: web.Client, batch: Batch) {
-  request = web.Request { method: "POST", body: :json(json.encode(batch)) }
-  refusal = staff.send("/staff/aids/big/folders", request)
-  if not (refusal is :response(reply) and reply.status == 409) {
-    panic("a list took more folders than it has room for")
-  }
-}
-
-fn fill(staff: web.Client) {
-  _ = staff.post("/staff/aids", :json(`{"id":"big","title":"Big","is_published":true}`))
-  for from in 1..folder_count by batch_size {
-    size = min(batch_size, folder_count - from)
-    add(staff, Batch { folders: List.filled_by(size, i => folder_at(from + i)) })
-  }
+fn fill() {
+  requests.add_aid("big")
+  lists.add_in_batches("big", List.filled_by(folder_count - 1, i => folder_at(i + 1)))
 
   // There's room for one more folder, and not for two. Adding it moves all the others.
-  expect_no_room(staff, Batch { folders: [folder_at(0), folder_at(folder_count)] })
-  add(staff, Batch { folders: [folder_at(0)], before: Place { box: 1, number: 2 } })
-  expect_no_room(staff, Batch { folders: [folder_at(folder_count)] })
+  lists.add_batch("big", Batch { folders: [folder_at(0), folder_at(folder_count)] }, status: 409)
+  lists.add_batch("big", Batch { folders: [folder_at(0)], before: Place { box: 1, number: 2 } })
+  lists.add_batch("big", Batch { folders: [folder_at(folder_count)] }, status: 409)
 
   // A full list leaves room in another finding aid.
-  _ = staff.post("/staff/aids", :json(`{"id":"small","title":"Small"}`))
-  _ = staff.post("/staff/aids/small/folders", :json(json.encode(Batch { folders: [folder_at(0)] })))
+  requests.add_aid("small", is_published: false)
+  lists.add_batch("small", Batch { folders: [folder_at(0)] })
 }
 
-fn check_lists(staff: web.Client, reader: web.Client) {
-  saved = json.decode<Batch>(fetch(staff, "/staff/aids/big/folders")).folders
-  if saved != List.filled_by(folder_count, folder_at) { panic("the saved list is wrong") }
+fn check_lists(reader: web.Client) {
+  folders = List.filled_by(folder_count, folder_at)
+  lists.expect_saved("big", folders)
 
   page = fetch(reader, "/aids/big")
   if page.count("<tr><td>") != 19_999 or not page.contains("19,999 folders") {
@@ -62,7 +46,7 @@ fn check_lists(staff: web.Client, reader: web.Client) {
   }
 
   rows = csv.rows(fetch(reader, "/aids/big/containers.csv"), ',')
-  wanted: List<List<Text>> = saved[..folder_count - 1].map(folder => [
+  wanted: List<List<Text>> = folders[..folder_count - 1].map(folder => [
     folder.title,
     "Box {folder.box}, folder {folder.number}",
     folder.dates,
@@ -73,15 +57,13 @@ fn check_lists(staff: web.Client, reader: web.Client) {
 }
 
 // The edits are to the restricted folder and to a note, so each reader's copy is still right.
-fn check_reloads_after_edit(staff: web.Client, reader: web.Client) {
+fn check_reloads_after_edit(reader: web.Client) {
   seen = reader.request("/aids/big", web.Request { method: "HEAD" })
   etag = seen.header("etag") else panic("the page has no etag")
 
   Folder { box, number, .. } = folder_at(folder_count - 1)
-  patch = web.Request { method: "PATCH", body: :json(`{"restriction":"Closed"}`) }
-  _ = staff.request("/staff/aids/big/boxes/{box}/folders/{number}", patch)
-  note = web.Request { method: "PATCH", body: :json(`{"note":"Torn"}`) }
-  _ = staff.request("/staff/aids/big/boxes/1/folders/1", note)
+  requests.change_folder("big", box, number, `{"restriction":"Closed"}`)
+  requests.change_folder("big", 1, 1, `{"note":"Torn"}`)
 
   reload = web.Request { headers: [("if-none-match", etag)] }
   replies = tasks.map_index(reader_count, _ => reader.send("/aids/big", reload))
@@ -103,10 +85,10 @@ fn folder_in_run(index: Int) -> Folder {
   }
 }
 
-fn check_longest_run(staff: web.Client, reader: web.Client) {
-  _ = staff.post("/staff/aids", :json(`{"id":"big","title":"Big","is_published":true}`))
+fn check_longest_run(reader: web.Client) {
   folders = List.filled_by(folder_count, folder_in_run)
-  for batch in folders.chunks(batch_size) { add(staff, Batch { folders: copy batch }) }
+  requests.add_aid("big")
+  lists.add_in_batches("big", folders)
 
   page = fetch(reader, "/aids/big")
   if page.count("<tr><td>") != 1 or page.count("<li>") != folder_count {
@@ -131,16 +113,16 @@ fn check_longest_run(staff: web.Client, reader: web.Client) {
 }
 
 fn main() {
-  (staff, reader) = (built.archivist(), built.reader())
+  reader = built.reader()
   var server = built.start("1G")
-  fill(staff)
+  fill()
 
-  _ = exec.stop(server, :kill, 0s)
+  built.kill(server)
   server = built.start("1G")
-  check_lists(staff, reader)
-  check_reloads_after_edit(staff, reader)
-  _ = staff.request("/staff/aids/big", web.Request { method: "DELETE" })
-  check_longest_run(staff, reader)
+  check_lists(reader)
+  check_reloads_after_edit(reader)
+  requests.remove_aid("big")
+  check_longest_run(reader)
 
-  if exec.stop(server, :term, 10s) is not :exited(0) { panic("the server didn't stop cleanly") }
+  built.stop(server)
 }

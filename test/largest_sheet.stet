@@ -1,10 +1,9 @@
 // Sends the largest sheets to the built server, and checks what's saved after a kill.
 import csv
-import exec
 import json
-import web
 import ./support/built
-import ./support/lists { Batch, Folder, batch_size, fetch, folder_count, longest_note }
+import ./support/lists { Folder, folder_count, longest_note }
+import ./support/requests { get_sheet, put_sheet }
 
 // Every field is as long as it can be, and has a mark in front and nearly every character doubled.
 fn folder_in_sheet(index: Int) -> Folder {
@@ -19,29 +18,20 @@ fn folder_in_sheet(index: Int) -> Folder {
   }
 }
 
-const sheet_path: Url = "/staff/aids/sheet/folders.csv"
+const id = "sheet"
+const timeout = 30s
 const headings = "Box,Folder,Title,Dates,Restriction"
 
-fn expect_upload(staff: web.Client, sheet: Str, status: Int, wanted: Str) {
-  request = web.Request { method: "PUT", body: :bytes("text/csv", sheet), timeout: 30s }
-  :response(reply) = staff.send(sheet_path, request) else panic("an upload got no reply")
-  if reply.status != status or not reply.text().contains(wanted) {
-    panic("an upload got {reply.status}, and should have got {status} with {wanted}")
-  }
+fn check_upload(sheet: Str, status: Int, wanted: Str) {
+  reply = put_sheet(id, sheet, status, timeout: timeout)
+  if not reply.contains(wanted) { panic("an upload's reply lacks {wanted}") }
 }
 
 const no_changes = `{"added":0,"removed":0,"changed":0,"lifted":[],"revealed":[]}`
 
-fn add_sheet_list(staff: web.Client, folders: [Folder]) {
-  _ = staff.post("/staff/aids", :json(`{"id":"sheet","title":"Sheet"}`))
-  for batch in folders.chunks(batch_size) {
-    _ = staff.post("/staff/aids/sheet/folders", :json(json.encode(Batch { folders: copy batch })))
-  }
-}
-
 // A list of nothing but quotes goes back untouched. Then each of its folders is opened in another
 // box, which gets the longest reply.
-fn check_quotes_alone(staff: web.Client) {
+fn check_quotes_alone() {
   line = "\"".repeat(500)
   folders = List.filled_by(folder_count, number => Folder {
     box: 1,
@@ -52,42 +42,37 @@ fn check_quotes_alone(staff: web.Client) {
     note: line[..200],
   })
 
-  add_sheet_list(staff, folders)
-  sheet = fetch(staff, sheet_path)
+  requests.add_aid(id, is_published: false)
+  lists.add_in_batches(id, folders)
+  sheet = get_sheet(id)
   if sheet.size <= 50_000_000 { panic("the sheet is too small to try the limit") }
-  expect_upload(staff, sheet, 200, no_changes)
-  check_sheet_list(staff, folders)
+  check_upload(sheet, 200, no_changes)
+  lists.expect_saved(id, folders)
 
   var opened = "{sheet.lines()[0]}\n"
   for number in 0..folder_count {
     csv.add_exact_row(edit opened, ["2", "{number}", line, line[..100], "", line[..200]], ',')
   }
 
-  upload = web.Request {
-    method: "PUT",
-    body: :bytes("text/csv", opened),
-    timeout: 30s,
-    max_body: 100 << 20,
-  }
-
-  reply = staff.request("{sheet_path}?lift={2 * folder_count}", upload).text()
+  reply = put_sheet(id, opened, 200, lift: 2 * folder_count, timeout: timeout)
   if reply.count(json.quote(line)) != folder_count { panic("the revealed titles are wrong") }
-  _ = staff.request("/staff/aids/sheet", web.Request { method: "DELETE" })
+  requests.remove_aid(id)
 }
 
 // Returns the list as it should now be, with each note still on its folder.
-fn reverse_largest_sheet(staff: web.Client) -> List<Folder> {
+fn reverse_largest_sheet() -> List<Folder> {
   folders = List.filled_by(folder_count, folder_in_sheet)
-  add_sheet_list(staff, folders)
+  requests.add_aid(id, is_published: false)
+  lists.add_in_batches(id, folders)
 
-  var lines = fetch(staff, sheet_path).lines().map(line => Text(line))
+  var lines = get_sheet(id).lines().map(line => Text(line))
   lines[1..].reverse()
-  expect_upload(staff, lines.join("\r\n"), 200, no_changes)
+  check_upload(lines.join("\r\n"), 200, no_changes)
   folders.reversed()
 }
 
-fn check_refused_sheets(staff: web.Client) {
-  expect_upload(staff, fetch(staff, sheet_path) + "1,1,Letters", 409, "list_full")
+fn check_refused_sheets() {
+  check_upload(get_sheet(id) + "1,1,Letters", 409, "list_full")
 
   // These are the costliest sheets of up to 60 MB: the most folders, cells and heading.
   limit = 60_000_000
@@ -97,28 +82,22 @@ fn check_refused_sheets(staff: web.Client) {
     count += 1
   }
 
-  expect_upload(staff, many, 409, "list_full")
-  expect_upload(staff, many + "\n0,0,a", 400, "\"row\":{count + 2},\"column\":\"Folder\"")
-  expect_upload(staff, ",".repeat(limit), 400, "bad_sheet")
-  expect_upload(staff, "{headings},Version ".pad_end(limit, 'x'), 409, "stale_sheet")
-  expect_upload(staff, " ".repeat(limit + 1), 413, "too_large")
-}
-
-fn check_sheet_list(staff: web.Client, wanted: [Folder]) {
-  saved = json.decode<Batch>(fetch(staff, "/staff/aids/sheet/folders")).folders
-  if saved != wanted { panic("the uploaded list is wrong") }
+  check_upload(many, 409, "list_full")
+  check_upload(many + "\n0,0,a", 400, "\"row\":{count + 2},\"column\":\"Folder\"")
+  check_upload(",".repeat(limit), 400, "bad_sheet")
+  check_upload("{headings},Version ".pad_end(limit, 'x'), 409, "stale_sheet")
+  check_upload(" ".repeat(limit + 1), 413, "too_large")
 }
 
 fn main() {
-  staff = built.archivist()
   var server = built.start("1G")
-  check_quotes_alone(staff)
-  reversed = reverse_largest_sheet(staff)
-  check_sheet_list(staff, reversed)
-  _ = exec.stop(server, :kill, 0s)
+  check_quotes_alone()
+  reversed = reverse_largest_sheet()
+  lists.expect_saved(id, reversed)
+  built.kill(server)
   server = built.start("1G")
-  check_refused_sheets(staff)
-  check_sheet_list(staff, reversed)
+  check_refused_sheets()
+  lists.expect_saved(id, reversed)
 
-  if exec.stop(server, :term, 10s) is not :exited(0) { panic("the server didn't stop cleanly") }
+  built.stop(server)
 }

@@ -1,6 +1,5 @@
 // Pages that were read while an archive was small have to give way as staff add to it, even if
 // nobody reads any more.
-import exec
 import ./support/archive
 import ./support/built
 
@@ -16,5 +15,5 @@ fn main() {
   for aid in early_count..aid_count { archive.publish(aid, list) }
   archive.restrict_in_crowd(0, aid_count)
 
-  if exec.stop(server, :term, 10s) is not :exited(0) { panic("the server didn't stop cleanly") }
+  built.stop(server)
 }

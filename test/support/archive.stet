@@ -1,9 +1,9 @@
 // Fills an archive on the built server, reads it and restricts its folders. Each of these panics if
 // a request is refused. The finding aids are numbered, and their ids are c0, c1 and so on.
-import json
 import tasks
 import web
 import ./built
+import ./requests { fetch }
 
 // A sheet for a new list, whose folders are all in box 1, and have titles that don't fold.
 pub fn sheet(folder_count: Size, title: Str = "Correspondence with person") -> Text {
@@ -12,28 +12,22 @@ pub fn sheet(folder_count: Size, title: Str = "Correspondence with person") -> T
 }
 
 pub fn publish(aid: Int, list: Str) {
-  staff = built.archivist()
-  fields = json.object().put("id", "c{aid}").put("title", "Papers").put("is_published", true)
-  add = web.Request { method: "POST", body: :json(fields.finish()) }
-  _ = expect_status(staff, "/staff/aids", add, 201)
-
-  upload = web.Request { method: "PUT", body: :bytes("text/csv", list) }
-  _ = expect_status(staff, "/staff/aids/c{aid}/folders.csv", upload, 200)
+  requests.add_aid("c{aid}")
+  _ = requests.put_sheet("c{aid}", list, 200)
 }
 
 // Reads each page and download in turn, with gzip, as a search engine would.
 pub fn crawl(aid_count: Int) {
   for aid in 0..aid_count {
     _ = page(aid)
-    _ = fetch("/aids/c{aid}/containers.csv")
+    _ = fetch(built.reader(), "/aids/c{aid}/containers.csv")
   }
 }
 
-pub fn page(aid: Int) -> Text { fetch("/aids/c{aid}") }
+pub fn page(aid: Int) -> Text { fetch(built.reader(), "/aids/c{aid}") }
 
 pub fn restrict(aid: Int, number: Int) {
-  patch = web.Request { method: "PATCH", body: :json(`{"restriction":"Closed until 2050"}`) }
-  _ = expect_status(built.archivist(), "/staff/aids/c{aid}/boxes/1/folders/{number}", patch, 200)
+  requests.change_folder("c{aid}", 1, number, `{"restriction":"Closed until 2050"}`)
 }
 
 // Restricts the first folders of a list, while a crowd keeps asking for every page. The crowd is
@@ -51,14 +45,4 @@ pub fn restrict_in_crowd(aid: Int, aid_count: Int) {
       }
     }
   })
-}
-
-fn fetch(path: Url) -> Text {
-  expect_status(built.reader(), path, web.Request { decompress: true }, 200)
-}
-
-fn expect_status(client: web.Client, path: Url, request: web.Request, status: Int) -> Text {
-  :response(reply) = client.send(path, request) else panic("{path} got no reply")
-  if reply.status != status { panic("{request.method} {path} got {reply.status}") }
-  reply.text()
 }

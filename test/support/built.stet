@@ -26,6 +26,13 @@ pub fn start(memory: Setting) -> exec.Child {
   server
 }
 
+// Stops the server as an operator would, and expects it to end cleanly.
+pub fn stop(server: exec.Child) {
+  if exec.stop(server, :term, 10s) is not :exited(0) { panic("the server didn't stop cleanly") }
+}
+
+pub fn kill(server: exec.Child) { _ = exec.stop(server, :kill, 0s) }
+
 pub fn reader() -> web.Client { web.Client { site: web.site(address()) } }
 
 pub fn archivist() -> web.Client {
