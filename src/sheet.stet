@@ -39,8 +39,11 @@ pub fn write(id: Str, folders: [Folder]) -> csv.Writer {
   var sheet = csv.Writer.for_people(',', Column.all.map(column => column.format))
   for column in Column.all { sheet.write_cell(column.heading) }
   sheet.write_cell("Version {version_of(id, folders)}")
+
+  var cells = List.filled(Column.all.size + 1, Text(""))  // One list for all rows is faster.
   for folder in folders {
-    sheet.write_row(Column.all.map(column => cell_of(folder, column)) + [""])
+    for at, column in Column.all { cells[at] = cell_of(folder, column) }
+    sheet.write_row(cells)
   }
 
   sheet
