@@ -25,7 +25,7 @@
 - Text that's sent in JSON is kept exactly as it was sent. "One line" means that it has none of ASCII's control characters.
 - A JSON request may be 2 MB, so a long list may take several.
 - In JSON, a new folder has to give its `restriction`, as null if it's open. Its dates are "undated" if they're left out.
-- A folder keeps its place in the list when it's renumbered, and its note goes when it's removed. To move it, move its row in a sheet, or remove it and add it again with its note.
+- A folder keeps its position in the list when it's renumbered, and its note goes when it's removed. To move it, move its row in a sheet, or remove it and add it again with its note.
 - An archivist's unknown option is refused before the finding aid or the body is looked at, with the first such name in `field`. Names are exact, including case.
 
 ### What researchers see
