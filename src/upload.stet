@@ -29,6 +29,9 @@ pub fn preview(id: Str, list: [Folder], sent: Sheet) -> Changes {
 
 // Fails unless the sheet may be saved in place of `list`, and returns what that will change.
 pub fn approve(id: Str, list: [Folder], sent: Sheet, lift: Int) -> Changes {
+  spec to_confirm = lifted_places(list, sent.folders).size + revealed_rows(list, sent.folders).size
+  claim succeeds == (began_as(sent, id, list) and shows_notes(sent, list) and lift == to_confirm)
+
   refuse_if_stale(id, list, sent)
   changes = compare(list, sent.folders)
   refuse_unless_confirmed(changes, lift)
